@@ -1,0 +1,134 @@
+// Points and polygons. A polygon is a list of corners, and its inside is on the left of each edge,
+// which makes its area positive.
+import math { tau }
+import vectors { Vec2 }
+
+pub type Point = Vec2<F64>
+pub type Polygon = List<Point>
+
+pub const origin = Point { x: 0.0, y: 0.0 }
+
+pub fn point(x: F64, y: F64) -> Point { Point { x, y } }
+
+pub fn distance(a: Point, b: Point) -> F64 { (a - b).length() }
+
+// The unit vector that's `step` of `steps` equal steps around a circle. Rotate by it to turn a
+// point.
+pub fn direction(step: Int, steps: Int) -> Point {
+  angle = tau * F64(step) / F64(steps)
+  point(angle.cos(), angle.sin())
+}
+
+// The corner at the far end of edge `at`.
+pub fn next_corner(polygon: [Point], at: Int) -> Point {
+  polygon[if at + 1 == polygon.size { 0 } else { at + 1 }]
+}
+
+pub fn area(polygon: [Point]) -> F64 {
+  var twice = 0.0
+  for i in 2..polygon.size {
+    twice += (polygon[i - 1] - polygon[0]).cross(polygon[i] - polygon[0])
+  }
+
+  twice / 2.0
+}
+
+pub fn perimeter(polygon: [Point]) -> F64 {
+  var length = 0.0
+  for i, corner in polygon { length += distance(corner, next_corner(polygon, i)) }
+  length
+}
+
+// The center of mass of a polygon that has some area.
+pub fn centroid(polygon: [Point]) -> Point {
+  var moment = origin
+  for i in 2..polygon.size {
+    a = polygon[i - 1] - polygon[0]
+    b = polygon[i] - polygon[0]
+    moment += (a + b) * a.cross(b)
+  }
+
+  polygon[0] + moment * (1.0 / (6.0 * area(polygon)))
+}
+
+pub fn contains(polygon: [Point], p: Point) -> Bool {
+  var is_inside = false
+  for i, a in polygon {
+    b = next_corner(polygon, i)
+    if (a.y > p.y) != (b.y > p.y) and p.x < a.x + (b.x - a.x) * (p.y - a.y) / (b.y - a.y) {
+      is_inside = not is_inside
+    }
+  }
+
+  is_inside
+}
+
+pub fn distance_to_segment(p: Point, a: Point, b: Point) -> F64 {
+  along = (p - a).dot(b - a)
+  if along <= 0.0 { return distance(p, a) }
+  length_squared = (b - a).length_squared()
+  distance(p, if along >= length_squared { b } else { a.mix(b, along / length_squared) })
+}
+
+pub fn distance_to_edge(polygon: [Point], p: Point) -> F64 {
+  var nearest = F64.infinity()
+  for i, a in polygon {
+    nearest = min(nearest, distance_to_segment(p, a, next_corner(polygon, i)))
+  }
+
+  nearest
+}
+
+fn is_across(a: Point, b: Point, from: Point, to: Point) -> Bool {
+  (to - from).cross(a - from) * (to - from).cross(b - from) < 0.0
+}
+
+// Whether no two edges cross, and each corner is more than `margin` from the edges that it isn't
+// on.
+pub fn is_simple(polygon: [Point], margin: F64) -> Bool {
+  if polygon.size < 3 { return false }
+  for i, a in polygon {
+    b = next_corner(polygon, i)
+    reach = Bounds.of([a, b]).grown(margin)
+    for j, c in polygon {
+      d = next_corner(polygon, j)
+      if j == i or not reach.meets(Bounds { low: c.min(d), high: c.max(d) }) { continue }
+      if j != (i + 1) % polygon.size and distance_to_segment(c, a, b) <= margin { return false }
+
+      // Rounding can make edges on one line seem to cross, but then their bounds don't meet.
+      if is_across(a, b, c, d) and is_across(c, d, a, b) { return false }
+    }
+  }
+
+  true
+}
+
+// An upright rectangle.
+pub data Bounds { low: Point, high: Point }
+
+pub fn Bounds.of(points: [Point]) -> Bounds {
+  require points.size > 0
+
+  var bounds = Bounds { low: points[0], high: points[0] }
+  for p in points {
+    bounds = Bounds { low: bounds.low.min(p), high: bounds.high.max(p) }
+  }
+
+  bounds
+}
+
+pub fn Bounds.grown(self, margin: F64) -> Bounds {
+  Bounds { low: @low - point(margin, margin), high: @high + point(margin, margin) }
+}
+
+pub fn Bounds.meets(self, other: Bounds) -> Bool {
+  @low.x <= other.high.x
+    and other.low.x <= @high.x
+    and @low.y <= other.high.y
+    and other.low.y <= @high.y
+}
+
+// The point that's these fractions of the way across and down.
+pub fn Bounds.at(self, across: F64, down: F64) -> Point {
+  @low + (@high - @low).times(point(across, down))
+}

@@ -1,0 +1,24 @@
+fn shape(corners: [(Int, Int)]) -> Polygon { corners.map(((x, y)) => point(F64(x), F64(y))) }
+
+fn letter_l() -> Polygon { shape([(0, 0), (4, 0), (4, 2), (2, 2), (2, 4), (0, 4)]) }
+
+test "measures a concave polygon" {
+  expect area(letter_l()) == 12.0 and area(letter_l().reversed()) == -12.0
+  expect perimeter(letter_l()) == 16.0
+  expect distance(centroid(letter_l()), point(5.0 / 3.0, 5.0 / 3.0)) < 1e-12
+  expect distance_to_edge(letter_l(), point(3.0, 3.0)) == 1.0
+  expect distance_to_edge(letter_l(), point(7.0, -4.0)) == 5.0
+}
+
+test "the notch is outside" {
+  expect contains(letter_l(), point(1.0, 2.0)) and contains(letter_l(), point(3.0, 1.0))
+  expect not contains(letter_l(), point(3.0, 3.0)) and not contains(letter_l(), point(-1.0, 2.0))
+}
+
+test "a polygon that crosses, touches or doubles back on itself isn't simple" {
+  expect is_simple(letter_l(), 0.0) and not is_simple(letter_l(), 2.0)
+  expect not is_simple(shape([(0, 0), (2, 2), (2, 0), (0, 2)]), 0.0)
+  expect not is_simple(shape([(0, 0), (4, 0), (4, 4), (2, 0), (0, 4)]), 0.0)
+  expect not is_simple(shape([(0, 0), (4, 0), (2, 0), (2, 2)]), 0.0)
+  expect not is_simple(shape([(0, 0), (4, 0)]), 0.0)
+}
