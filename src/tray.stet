@@ -1,0 +1,159 @@
+// The tray's outline: reading it, and checking that it has the symmetry that was asked for.
+import ./geometry { Point, Polygon, direction, distance, point }
+
+// How many times the pattern repeats around the center.
+pub type Symmetry = Int where 1 <= it <= 360
+
+// Points that are closer than this count as one. Like all lengths from here on, it's in tray radii.
+pub const precision = 1e-7
+
+// How far a typed corner may be from its symmetric place, since a third of a turn can't be typed.
+const symmetry_slack = 1e-3
+
+// A curved outline is cut into at least this many straight edges.
+const curve_edges = 180
+
+// The outline has its center of mass at the origin, and its farthest corner at distance 1.
+pub type Tray {
+  pub readonly outline: Polygon,
+  pub readonly symmetry: Symmetry,
+  pub readonly radius_mm: F64,
+}
+
+pub table Problem | message: Str {
+  unknown_shape   | "expected circle:WIDTH, oval:WIDTHxHEIGHT, rectangle:WIDTHxHEIGHT, polygon:SIDES:WIDTH, star:POINTS:WIDTH, flower:PETALS:WIDTH, heart:WIDTH or 'outline:X,Y X,Y X,Y ...'"
+  bad_length      | "a length has to be a number above 0"
+  bad_count       | "the number of sides, points or petals has to be from 3 to 360"
+  bad_corner      | "a corner has to be two numbers, as in 10,-25.5"
+  not_simple      | "the outline has to enclose an area, without crossing or touching itself"
+  not_symmetric   | "the outline doesn't have that symmetry"
+}
+
+pub fn Tray.read(description: Str, symmetry: Symmetry) -> Tray {
+  corners = read_shape(description, symmetry)
+  (outline, radius_mm) = normalized(corners) else fail Problem.not_simple
+  if not geometry.is_simple(outline, 10.0 * precision) { fail Problem.not_simple }
+  exact =
+    made_symmetric(without_straight_corners(outline), symmetry) else fail Problem.not_symmetric
+  if not geometry.is_simple(exact, 10.0 * precision) { fail Problem.not_simple }
+  Tray { outline: exact, symmetry, radius_mm }
+}
+
+pub fn Tray.area(self) -> F64 { geometry.area(@outline) }
+
+pub fn Tray.square_mm(self, area: F64) -> F64 { area * @radius_mm * @radius_mm }
+
+// Returns the corners in millimeters, with y pointing down the page.
+fn read_shape(description: Str, symmetry: Symmetry) -> Polygon {
+  match description.split(':').list() {
+    ["circle", width] => around(curve_edges.round_up(symmetry), read_length(width), _ => 1.0)
+    ["oval", size] => {
+      stretch = read_size(size)
+      around(curve_edges.round_up(symmetry), 1.0, _ => 1.0).map(p => p.times(stretch))
+    }
+    ["rectangle", size] => {
+      far = read_size(size)
+      [geometry.origin, point(far.x, 0.0), far, point(0.0, far.y)]
+    }
+    ["polygon", sides, width] => around(read_count(sides), read_length(width), _ => 1.0)
+    ["star", points, width] =>
+      around(2 * read_count(points), read_length(width), i => if i % 2 == 0 { 1.0 } else { 0.6 })
+    ["flower", petals, width] => flower(read_count(petals), read_length(width))
+    ["heart", width] => heart(read_length(width))
+    ["outline", corners] => corners.words().map(corner => read_corner(corner))
+    else => fail Problem.unknown_shape
+  }
+}
+
+fn read_length(text: Str) -> F64 {
+  length = text.to_float() else fail Problem.bad_length
+  if not (0.0 < length < F64.infinity()) { fail Problem.bad_length }
+  length
+}
+
+fn read_size(text: Str) -> Point {
+  (width, some(height)) = text.cut('x') else fail Problem.unknown_shape
+  point(read_length(width), read_length(height))
+}
+
+fn read_count(text: Str) -> Int {
+  count = text.to_int() else fail Problem.bad_count
+  if not (3 <= count <= 360) { fail Problem.bad_count }
+  count
+}
+
+fn read_corner(text: Str) -> Point {
+  (x, some(y)) = text.cut(',') else fail Problem.bad_corner
+  corner =
+    point(x.to_float() else fail Problem.bad_corner, y.to_float() else fail Problem.bad_corner)
+  if not corner.is_finite() { fail Problem.bad_corner }
+  corner
+}
+
+// Corners at equal angles, starting from the top. `reach` gives each one's share of the radius.
+fn around(count: Size, width: F64, reach: fn(Int) -> F64) -> Polygon {
+  List.filled_by(count, i => point(0.0, -width / 2.0 * reach(i)).rotate(direction(i, count)))
+}
+
+fn flower(petals: Int, width: F64) -> Polygon {
+  edges_per_petal = 2 * max(6, curve_edges.ceil_div(2 * petals))
+  depth = min(0.3, 1.5 / F64(petals))
+  around(petals * edges_per_petal, width, i => {
+    swell = direction(i, 2 * edges_per_petal).x.abs()
+    1.0 - depth * (1.0 - swell)
+  })
+}
+
+// A square on its corner, with a lobe on each upper side.
+fn heart(width: F64) -> Polygon {
+  lobe_radius = (0.5).sqrt()
+  steps = curve_edges / 3
+  var right = List<Point>()
+  for i in 1..=steps {
+    right.push(point(0.5, -0.5) + point(-0.5, -0.5).rotate(direction(i, 2 * steps)))
+  }
+
+  left = right.reversed().map(p => point(-p.x, p.y))
+  corners = right + [point(0.0, 1.0)] + left + [point(0.0, -1.0)]
+  corners.map(p => p * (width / (1.0 + 2.0 * lobe_radius)))
+}
+
+// Centers the corners, scales them to radius 1 and puts them in order. Also returns the old radius.
+fn normalized(take corners: Polygon) -> (Polygon, F64)? {
+  corners.dedup()
+  if corners.size > 1 and corners.first() == corners.last() { _ = corners.pop() }
+  if corners.size < 3 { return none }
+  if geometry.area(corners) < 0.0 { corners.reverse() }
+
+  center = geometry.centroid(corners)
+  var radius = 0.0
+  for corner in corners { radius = max(radius, distance(corner, center)) }
+  if not center.is_finite() or not (0.0 < radius < F64.infinity()) { return none }
+  (corners.map(corner => (corner - center) * (1.0 / radius)), radius)
+}
+
+// A corner that's typed in the middle of one side would hide the outline's symmetry.
+fn without_straight_corners(outline: [Point]) -> Polygon {
+  var kept = List<Point>()
+  for i, corner in outline {
+    arriving = (corner - outline[(i + outline.size - 1) % outline.size]).normalize_or_zero()
+    leaving = (geometry.next_corner(outline, i) - corner).normalize_or_zero()
+    if distance(arriving, leaving) > precision { kept.push(corner) }
+  }
+
+  kept
+}
+
+// Repeats the first part of the outline exactly, or returns none if the rest is too far from that.
+fn made_symmetric(outline: [Point], symmetry: Symmetry) -> Polygon? {
+  if outline.size % symmetry != 0 { return none }
+  period = outline.size / symmetry
+  var exact = List<Point>()
+  for i, corner in outline {
+    turned = outline[i % period].rotate(direction(i / period, symmetry))
+    if distance(turned, corner) > symmetry_slack { return none }
+    exact.push(turned)
+  }
+
+  exact
+}

@@ -1,0 +1,47 @@
+fn area_mm(description: Str, symmetry: Symmetry) -> F64 {
+  tray = Tray.read(description, symmetry)
+  tray.square_mm(tray.area())
+}
+
+fn is_near(actual: F64, expected: F64) -> Bool { (actual / expected - 1.0).abs() < 1e-3 }
+
+test "shapes have the areas that their sizes say" {
+  expect is_near(area_mm("circle:200", 7), 31_416.0)
+  expect is_near(area_mm("oval:200x100", 2), 15_708.0)
+  expect is_near(area_mm("rectangle:30x20", 2), 600.0)
+  expect is_near(area_mm("polygon:6:200", 3), 25_981.0)
+  expect is_near(area_mm("star:6:200", 6), 18_000.0)
+  expect is_near(area_mm("heart:241.42", 1), 35_708.0)
+  expect 0.7 * 31_416.0 < area_mm("flower:6:200", 6) < 31_416.0
+}
+
+test "an outline may run either way, repeat a corner, or have one on a straight side" {
+  corners =
+    each("0,0 4,0 4,4 0,4", "0,4 4,4 4,0 0,0", "0,0 4,0 4,0 4,4 0,4 0,0", "0,0 1,0 4,0 4,4 0,4")
+  expect is_near(area_mm("outline:{corners}", 4), 16.0)
+}
+
+test "a typed triangle is made exactly symmetric" {
+  tray = Tray.read("outline:0,0 100,0 50,86.6", 3)
+  expect distance(tray.outline[0].rotate(direction(1, 3)), tray.outline[1]) < 1e-12
+}
+
+test "a tray without the symmetry is refused" {
+  expect Tray.read("rectangle:30x20", 4) fails :not_symmetric
+  expect Tray.read("star:5:100", 2) fails :not_symmetric
+  expect Tray.read("heart:100", 2) fails :not_symmetric
+  expect Tray.read("outline:0,0 100,0 50,85", 3) fails :not_symmetric
+}
+
+test "a malformed tray is refused" {
+  expect Tray.read(each("", "blob:3", "circle", "circle:1:2", "oval:3"), 1) fails :unknown_shape
+  expect Tray.read("circle:{each("0", "-1", "nan", "inf", "")}", 1) fails :bad_length
+  expect Tray.read("star:{each("2", "361", "x")}:10", 1) fails :bad_count
+  expect Tray.read("outline:0,0 1,0 {each("1", "1,x", "1,inf")}", 1) fails :bad_corner
+}
+
+test "an outline that doesn't enclose one area is refused" {
+  corners =
+    each("", "0,0 1,1", "0,0 1,1 2,2", "0,0 2,2 2,0 0,2", "0,0 5,3 5,0 0,2", "0,0 1e300,0 0,1e300")
+  expect Tray.read("outline:{corners}", 1) fails :not_simple
+}
