@@ -81,7 +81,10 @@ fn Wall.near_runs(self, corners: [Corner], start: Int) -> List<List<Corner>> {
     to = if from + 1 == corners.size { 0 } else { from + 1 }
     (a, b) = (corners[from], corners[to])
     if @overshoot(b.at) <= 0.0 {
-      if run.is_empty() { run.push(Corner { at: @crossing(a.at, b.at), neighbor: a.neighbor }) }
+      if run.is_empty() {
+        run.push(Corner { at: @crossing(a.at, b.at), neighbor: a.neighbor })
+      }
+
       run.push(b)
     } else if not run.is_empty() {
       run.push(Corner { at: @crossing(a.at, b.at), neighbor: @neighbor })
