@@ -1,0 +1,52 @@
+import ./helpers
+import ./tray { Symmetry }
+
+// Checks cells on a square tray, whose points are numbered:
+//   0 1 2
+//   3 4 5
+//   6 7 8
+fn on_square(cells: [List<Size>], count: Int, symmetry: Symmetry = 1) -> Tiling? {
+  points = List.filled_by(9, i => geometry.point(F64(i % 3 - 1), F64(i / 3 - 1)) * (0.5).sqrt())
+  tray = Tray.read("rectangle:2x2", symmetry)
+  Tiling.checked(Mesh { points, cells }, tray, helpers.order("{count}x1", symmetry))
+}
+
+fn quarters() -> List<List<Size>> { [[0, 1, 4, 3], [1, 2, 5, 4], [4, 5, 8, 7], [3, 4, 7, 6]] }
+
+test "cells that only touch at a corner have no border" {
+  tiling = on_square(quarters(), 4, each(1, 4)) else panic("refused")
+  expect tiling.borders.map(border => (border.a, border.b)) == [(0, 1), (0, 3), (1, 2), (2, 3)]
+}
+
+test "a border of two edges is listed once, with their whole length" {
+  tiling = on_square([[0, 1, 4, 3], [1, 2, 8, 6, 3, 4]], 2) else panic("refused")
+  expect tiling.borders == [Border { a: 0, b: 1, length: (2.0).sqrt() }]
+}
+
+test "a wrong number of cells is refused" { expect on_square(quarters(), each(3, 5)) is none }
+
+test "a gap is refused" {
+  expect on_square(quarters()[..3], 3) is none
+  expect on_square([[0, 2, 8]], 1) is none
+  expect on_square([[0, 1, 3], [1, 2, 5], [5, 8, 7], [3, 7, 6]], 4) is none
+}
+
+test "an overlap is refused" {
+  expect on_square(quarters() + [[1, 5, 7, 3]], 5) is none
+  expect on_square(quarters() + quarters(), 8) is none
+}
+
+test "an overlap can't hide behind a cell that's inside out" {
+  expect on_square([[0, 2, 8, 6], [1, 5, 4], [4, 5, 1]], 3) is none
+}
+
+test "an empty cell is refused" {
+  expect on_square([[0, 2, 8, 6], []], 2) is none
+  expect on_square([[0, 2, 8, 6], [0, 4, 8]], 2) is none
+}
+
+test "cells that don't turn into each other are refused" {
+  halves: List<List<Size>> = [[0, 1, 7, 6], [1, 2, 8, 7]]
+  expect on_square(halves, 2, 2) is not none
+  expect on_square([[0, 1, 4, 3], [1, 2, 8, 6, 3, 4]], 2, 2) is none
+}
