@@ -1,7 +1,45 @@
+import ./baking
 import ./batch { Batch, Kind }
-import ./tray { Symmetry }
+import ./tray { Symmetry, Tray }
 
 // The batch for an order such as "6x40 12x25".
 pub fn order(kinds: Str, symmetry: Symmetry) -> Batch {
   Batch.new(kinds.words().map(word => Kind.read(word) else panic("not a kind")), symmetry)
+}
+
+pub table Shape | description: Str                          | symmetry: Symmetry {
+  disk          | "circle:300"                              | 5
+  oval          | "oval:300x120"                            | 2
+  square        | "rectangle:200x200"                       | 4
+  triangle      | "polygon:3:300"                           | 3
+  star          | "star:6:300"                              | 6
+  flower        | "flower:8:300"                            | 8
+  heart         | "heart:300"                               | 1
+  letter_z      | "outline:0,0 4,0 4,4 6,4 6,5 2,5 2,1 0,1" | 2
+  letter_u      | "outline:0,0 7,0 7,6 4,6 4,2 3,2 3,6 0,6" | 1
+}
+
+pub type Orbits = Int where 1 <= it <= 4
+pub type Diameter = Int where 10 <= it <= 60
+
+// A small order of any of the shapes, for generated tests.
+pub data Job {
+  shape: Shape,
+  large: Orbits,
+  small: Orbits,
+  diameter: Diameter,
+  has_center: Bool,
+  seed: u16,
+}
+
+pub fn Job.tray(self) -> Tray { Tray.read(@shape.description, @shape.symmetry) }
+
+// The large cookies are 60 across.
+pub fn Job.batch(self) -> Batch {
+  symmetry = @shape.symmetry
+  order("{@large * symmetry + Int(@has_center)}x60 {2 * @small * symmetry}x{@diameter}", symmetry)
+}
+
+pub fn Job.bake(self, rounds: Size) -> baking.Baked {
+  baking.bake(@tray(), @batch(), baking.Settings { seed: @seed, rounds, tolerance: 0.01 })
 }

@@ -1,0 +1,114 @@
+// Searches for cells that fill the tray, and lists those whose areas are too far off.
+import random
+import ./batch { Batch }
+import ./geometry
+import ./layout { Layout }
+import ./scatter
+import ./stitch
+import ./tiling { Tiling }
+import ./tray { Tray, precision }
+
+// How many scatterings are tried before settling for one with misses, or giving up.
+const max_starts = 8
+
+// A cell has to be far wider than the distance within which corners are merged.
+const least_area = (100.0 * precision).powi(2)
+
+// `tolerance` is a part of the target, so 0.01 is one percent.
+pub data Settings { seed: Int, rounds: Size, tolerance: F64 }
+
+pub type Baked {
+  pub readonly tiling: Tiling,
+  pub readonly targets: List<F64>,
+  pub readonly areas: List<F64>,
+  pub readonly misses: List<Int>,
+}
+
+pub table Problem | message: Str {
+  too_small       | "the smallest cookie is too small a part of the tray to draw"
+  not_found       | "no way was found to cut this tray into these cookies, but another --seed may find one"
+}
+
+// An area that isn't a number doesn't fit.
+spec fn fits(area: F64, target: F64, tolerance: F64) -> Bool {
+  (area - target).abs() <= tolerance * target
+}
+
+fn measure(take tiling: Tiling, take targets: List<F64>, tolerance: F64) -> Baked {
+  require targets.size == tiling.polygons.size
+  claim identical(result.tiling, old tiling) and identical(result.targets, old targets)
+  claim identical(result.areas, result.tiling.polygons.map(polygon => geometry.area(polygon)))
+
+  // The misses are the cells that don't fit their targets, and no others.
+  claim every cookie, area in result.areas {
+    result.misses.has(cookie) == not fits(area, result.targets[cookie], tolerance)
+  }
+
+  claim every cookie in result.misses { 0 <= cookie < result.areas.size }
+
+  areas = tiling.polygons.map(polygon => geometry.area(polygon))
+  var misses = List<Int>()
+  for cookie, area in areas {
+    if not ((area - targets[cookie]).abs() <= tolerance * targets[cookie]) { misses.push(cookie) }
+  }
+
+  Baked { tiling, targets, areas, misses }
+}
+
+// Lower is better. Misses count most, and then how far the cells are from round.
+fn Baked.faults(self) -> (Int, F64) {
+  var stretch = 0.0
+  for cookie, polygon in @tiling.polygons {
+    stretch += (geometry.perimeter(polygon).powi(2) / @areas[cookie]).powi(4)
+  }
+
+  (@misses.size, stretch)
+}
+
+fn keep_better(edit best: Baked?, take found: Baked) {
+  if best is some(kept) and kept.faults() <= found.faults() { return }
+  best = found
+}
+
+pub fn bake(tray: Tray, batch: Batch, settings: Settings) -> Baked {
+  require tray.symmetry == batch.symmetry
+
+  if batch.targets(tray.area()).any(target => target < least_area) { fail Problem.too_small }
+
+  // With few cookies, one badly shaped cell stands out, and more starts are cheap.
+  least_starts = min(max_starts, 400 / batch.orbit_count())
+  var best: Baked? = none
+  for start in 0..max_starts {
+    if start >= least_starts and best is some(found) and found.misses.is_empty() { break }
+    var rng = random.stream(settings.seed, start)
+    var layout = Layout.new(tray, batch, scatter.scatter(tray, batch, edit rng))
+    layout.relax(settings.rounds)
+    finish(edit layout, settings, edit best)
+  }
+
+  best else fail Problem.not_found
+}
+
+// Balances the areas, and offers each tiling that results to `best`. One pass is enough unless
+// scraps change hands.
+fn finish(edit layout: Layout, settings: Settings, edit best: Baked?) {
+  targets = layout.batch.targets(layout.tray.area())
+  for _ in 0..=settings.rounds {
+    layout.balance(settings.tolerance / 2.0, settings.rounds)
+    mesh = stitch.stitch(layout) else return
+    tiling = Tiling.checked(mesh, layout.tray, layout.batch) else return
+    found = measure(tiling, targets, settings.tolerance)
+    keep_better(edit best, found)
+    if found.misses.is_empty() or layout.worst_error() > settings.tolerance { return }
+
+    // A cookie that lost a scrap has to aim higher, and the one that adopted it lower. Making up
+    // the whole difference at once overshoots.
+    for orbit in 0..layout.aims.size {
+      cookie = orbit * layout.batch.symmetry
+      layout.aims[orbit] += (targets[cookie] - found.areas[cookie]) / 2.0
+    }
+
+    if layout.aims.any(aim => aim <= 0.0) { return }
+    layout.move_centers()
+  }
+}
