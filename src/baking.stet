@@ -34,9 +34,9 @@ spec fn fits(area: F64, target: F64, tolerance: F64) -> Bool {
   (area - target).abs() <= tolerance * target
 }
 
-fn measure(take tiling: Tiling, take targets: List<F64>, tolerance: F64) -> Baked {
+fn measure(take tiling: Tiling, targets: [F64], tolerance: F64) -> Baked {
   require targets.size == tiling.polygons.size
-  claim identical(result.tiling, old tiling) and identical(result.targets, old targets)
+  claim identical(result.tiling, old tiling) and identical(result.targets, targets)
   claim identical(result.areas, result.tiling.polygons.map(polygon => geometry.area(polygon)))
 
   // The misses are the cells that don't fit their targets, and no others.

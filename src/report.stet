@@ -1,0 +1,31 @@
+// What the designer is told beside the picture. Cells are numbered from 1.
+import ./baking { Baked }
+import ./batch { Batch }
+import ./tray { Tray }
+
+pub fn areas(baked: Baked, tray: Tray, batch: Batch, tolerance_percent: F64) -> List<Text> {
+  cells = baked.areas.size.with_noun("cell", "cells")
+  if baked.misses.is_empty() {
+    return ["{cells}, all within {tolerance_percent}% of their areas"]
+  }
+
+  var lines: List<Text> = [
+    "{cells}, with {baked.misses.size} over {tolerance_percent}% from their areas:",
+  ]
+  for cookie in baked.misses {
+    area = tray.square_mm(baked.areas[cookie])
+    target = tray.square_mm(baked.targets[cookie])
+    error = 100.0 * (baked.areas[cookie] / baked.targets[cookie] - 1.0)
+    how_far = "{error.abs().to_fixed(places(tolerance_percent))}% too {if error > 0.0 { "large" } else { "small" }}"
+    lines.push(
+      "  cell {cookie + 1} (size {batch.kind(cookie).diameter}) is {how_far}: {area.to_fixed(1)} mm², not {target.to_fixed(1)}"
+    )
+  }
+
+  lines
+}
+
+// Enough decimal places that a miss of a tight tolerance isn't printed as 0.
+fn places(tolerance_percent: F64) -> Int {
+  (2.0 - tolerance_percent.log10().floor()).to_int_clamped(2, 16)
+}
