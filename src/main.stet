@@ -5,6 +5,7 @@ import ./baking
 import ./batch { Batch, Kind }
 import ./picture
 import ./report
+import ./toppings { Menu }
 import ./tray { Symmetry, Tray }
 
 type Kinds = List<Kind> where it.size > 0
@@ -17,17 +18,19 @@ data Options {
   // in mm: circle:W, oval:WxH, rectangle:WxH, polygon:SIDES:W, star:POINTS:W, flower:PETALS:W,
   // heart:W or 'outline:X,Y X,Y ...'
   tray: Text = "circle:300",
-  symmetry: Symmetry = 1,    // how many times the pattern repeats around the center
-  tolerance: Percent = 1.0,  // how far a cell's area may be from its share
-  rounds: Size = 60,         // how many times to move the centers and adjust the weights
-  seed: Int = 1,             // chooses how the disks are scattered
-  out: cli.File?,            // save the picture here instead of printing it
+  symmetry: Symmetry = 1,        // how many times the pattern repeats around the center
+  toppings: Menu = Menu.full(),  // the toppings to choose from
+  tolerance: Percent = 1.0,      // how far a cell's area may be from its share
+  rounds: Size = 60,             // how many times to move the centers and adjust the weights
+  seed: Int = 1,                 // chooses how the disks are scattered
+  out: cli.File?,                // save the picture here instead of printing it
 }
 
 Options is cli.Cli {
   kinds as "COOKIES",
   tray as "-t --tray SHAPE",
   symmetry as "-s --symmetry",
+  toppings as "--toppings LIST",
   tolerance as "--tolerance PERCENT",
   out as "-o --out"
 }
@@ -59,9 +62,10 @@ fn design(options: Options) -> Output {
     fail Refusal { exit_code: if problem is :too_small { 2 } else { 1 }, message: problem.message }
   }
 
+  choice = toppings.choose(options.toppings, batch, baked.tiling.borders, options.seed)
   Output {
-    svg: picture.draw(tray, baked.tiling),
-    report: report.areas(baked, tray, batch, options.tolerance),
+    svg: picture.draw(tray, baked.tiling, choice.toppings),
+    report: report.areas(baked, tray, batch, options.tolerance) + report.matches(choice),
   }
 }
 

@@ -13,7 +13,8 @@ test "the same command prints or saves the same picture, and a seed changes it" 
   with_tool(() => {
     printed = run_command("4x60 9x30 -s 3")
     expect printed.exit_code == 0 and printed.stdout.starts_with("<svg ")
-    expect printed.stderr.starts_with("13 cells, all within 1% of their areas\n")
+    expect printed.stderr
+      == "13 cells, all within 1% of their areas\nno neighbors have the same topping\n"
     expect run_command("4x60 9x30 -s 3 -o new.svg") == CommandResult { stderr: printed.stderr }
     expect read_file("new.svg") == printed.stdout
     expect run_command("4x60 9x30 -s 3 --seed 2").stdout != printed.stdout
@@ -30,6 +31,20 @@ test "cells that miss their areas are listed" with scenarios {
       "  cell 2 (size 10) is 84.89% too large: 184.9 mm², not 100.0",
       "  cell 3 (size 20) is 42.45% too small: 230.2 mm², not 400.0",
     ]
+  })
+}
+
+test "a match is called unavoidable only when the search got to the end" with scenarios {
+  with_tool(() => {
+    expect run_command("3x40 -s 3 --toppings lemon,vanilla").stderr.lines()[1..] == [
+      "1 pair of neighbors has the same topping, which is unavoidable:",
+      "  cells 1 and 3 are both lemon",
+    ]
+    expect run_command("120x40 -s 6 --toppings lemon,vanilla").stderr
+      .lines()[1]
+      .ends_with(
+        " pairs of neighbors have the same topping, and the search found no choice with fewer:"
+      )
   })
 }
 

@@ -2,6 +2,7 @@
 import markup
 import ./geometry { Bounds, Point }
 import ./tiling { Tiling }
+import ./toppings { Topping }
 import ./tray { Tray }
 
 // The picture's own units, per tray radius. Its width and height give the size in millimeters.
@@ -10,13 +11,14 @@ const scale = 1000.0
 // The width of the tray's lip, which lies outside its outline.
 const lip = 0.03
 
-pub fn draw(tray: Tray, tiling: Tiling) -> Text {
+pub fn draw(tray: Tray, tiling: Tiling, toppings: [Topping]) -> Text {
+  cookies = List.filled_by(toppings.size, i => draw_cookie(tiling.polygons[i], toppings[i]))
   page = Bounds.of(tray.outline).grown(2.0 * lip)
   size = page.high - page.low
   size_mm = size * tray.radius_mm
   svg: Html = """
     <svg xmlns="http://www.w3.org/2000/svg" width="{size_mm.x.to_fixed(3)}mm" height="{size_mm.y.to_fixed(3)}mm" viewBox="{pair(page.low)} {pair(size)}" stroke-linejoin="round" stroke-linecap="round">
-    {draw_tray(tray)}{draw_guides(tiling)}</svg>
+    {draw_tray(tray)}{cookies}{draw_guides(tiling)}</svg>
 
     """
   svg.xml()
@@ -27,6 +29,22 @@ fn draw_tray(tray: Tray) -> Html {
   """
     <path d="{outline}" fill="none" stroke="#b87948" stroke-width="{length(2.0 * lip)}"/>
     <path id="tray" d="{outline}" fill="#4a2c1c" stroke="#4a2c1c" stroke-width="{length(0.8 * lip)}"/>
+
+    """
+}
+
+table icing_color(topping: Topping) -> Str {
+  :vanilla    => "#fff4dc"
+  :strawberry => "#f58fa8"
+  :pistachio  => "#a9c97a"
+  :chocolate  => "#6b3a22"
+  :lemon      => "#fbdc5c"
+  :blueberry  => "#9a8ad0"
+}
+
+fn draw_cookie(polygon: [Point], topping: Topping) -> Html {
+  """
+    <path class="{topping.name}" d="{polygon_path(polygon)}" fill="{icing_color(topping)}"/>
 
     """
 }

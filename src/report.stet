@@ -1,6 +1,7 @@
 // What the designer is told beside the picture. Cells are numbered from 1.
 import ./baking { Baked }
 import ./batch { Batch }
+import ./toppings { Choice }
 import ./tray { Tray }
 
 pub fn areas(baked: Baked, tray: Tray, batch: Batch, tolerance_percent: F64) -> List<Text> {
@@ -28,4 +29,22 @@ pub fn areas(baked: Baked, tray: Tray, batch: Batch, tolerance_percent: F64) -> 
 // Enough decimal places that a miss of a tight tolerance isn't printed as 0.
 fn places(tolerance_percent: F64) -> Int {
   (2.0 - tolerance_percent.log10().floor()).to_int_clamped(2, 16)
+}
+
+pub fn matches(choice: Choice) -> List<Text> {
+  if choice.matches.is_empty() { return ["no neighbors have the same topping"] }
+
+  pairs = choice.matches.size.with_noun("pair of neighbors has", "pairs of neighbors have")
+  verdict = if choice.is_fewest {
+    "which is unavoidable"
+  } else {
+    "and the search found no choice with fewer"
+  }
+
+  var lines: List<Text> = ["{pairs} the same topping, {verdict}:"]
+  for (a, b) in choice.matches {
+    lines.push("  cells {a + 1} and {b + 1} are both {choice.toppings[a].name}")
+  }
+
+  lines
 }

@@ -1,0 +1,97 @@
+// Chooses a topping for each cookie, so that those which share an edge differ.
+import random
+import ./batch { Batch }
+import ./coloring { Graph }
+import ./tiling { Border }
+
+pub type Topping = vanilla | strawberry | pistachio | chocolate | lemon | blueberry
+
+// The toppings to choose from, written as in vanilla,lemon.
+pub type Menu { toppings: List<Topping> } where toppings.size > 0
+
+pub fn Menu.full() -> Menu { Menu { toppings: Topping.all } }
+
+pub Menu is Shown {
+  fn text(self) -> Text { @toppings.map(topping => topping.name).join(",") }
+}
+
+pub Menu is FromText {
+  misfit = "must be some of vanilla,strawberry,pistachio,chocolate,lemon,blueberry, with none twice"
+
+  fn read(text: Str) -> Menu? {
+    var toppings = List<Topping>()
+    for name in text.split(',') {
+      topping = try Topping.from_name(name)
+      if toppings.has(topping) { return none }
+      toppings.push(topping)
+    }
+
+    if toppings.is_empty() { none } else { Menu { toppings } }
+  }
+}
+
+pub type Choice {
+  pub readonly toppings: List<Topping>,  // One for each cookie.
+  pub readonly matches: List<(Size, Size)>,  // The neighbors that have the same topping.
+  pub readonly is_fewest: Bool,  // Whether every choice with fewer matches was ruled out.
+}
+
+pub fn choose(menu: Menu, batch: Batch, borders: [Border], seed: Int) -> Choice {
+  require borders.all(border => border.a < border.b < batch.cookies.size)
+
+  // Each cookie gets a topping from the menu.
+  claim result.toppings.size == batch.cookies.size
+  claim every topping in result.toppings { menu.toppings.has(topping) }
+
+  // Neighbors with the same topping are listed, and nothing else is.
+  claim every border in borders {
+    result.toppings[border.a] != result.toppings[border.b]
+      or result.matches.has((border.a, border.b))
+  }
+
+  claim every (a, b) in result.matches {
+    borders.any(border => border.a == a and border.b == b)
+      and result.toppings[a] == result.toppings[b]
+  }
+
+  pairs = borders.map(border => (border.a, border.b))
+  (colors, is_fewest) = search(batch, pairs, menu.toppings.size, seed)
+  toppings = List.filled_by(batch.size(), cookie => menu.toppings[colors[cookie]])
+  matches = pairs.filter(((a, b)) => toppings[a] == toppings[b])
+  Choice { toppings, matches, is_fewest }
+}
+
+// Starts with the turned copies alike, and only breaks that up to get rid of matches.
+fn search(batch: Batch, pairs: [(Size, Size)], count: Int, seed: Int) -> (List<Int>, Bool) {
+  var rng = random.new(seed)
+  (groups, group_count) = look_alike_groups(batch, pairs)
+  by_group = Graph.new(group_count, pairs.map(((a, b)) => (groups[a], groups[b])))
+  var group_colors = by_group.first_coloring(count, edit rng)
+  by_group.anneal(edit group_colors, count, edit rng)
+
+  by_cookie = Graph.new(batch.size(), pairs)
+  var colors = groups.map(group => group_colors[group])
+  by_cookie.anneal(edit colors, count, edit rng)
+  is_fewest = by_cookie.exhaust(edit colors, count)
+  (colors, is_fewest)
+}
+
+// Returns each cookie's group, and the number of groups. An orbit is one group, unless its cookies
+// touch each other. Then they take turns among as few groups as keep those apart.
+fn look_alike_groups(batch: Batch, pairs: [(Size, Size)]) -> (List<Size>, Size) {
+  var touching = List.filled(batch.orbit_count(), List<Int>())  // How many turns apart they are.
+  for (a, b) in pairs {
+    if a / batch.symmetry == b / batch.symmetry { touching[a / batch.symmetry].push_unique(b - a) }
+  }
+
+  var groups = List<Size>(), group_count: Size = 0
+  for orbit, gaps in touching {
+    size = batch.orbit_size(orbit)
+    var period = 1
+    while size % period != 0 or gaps.any(gap => gap % period == 0) { period += 1 }
+    for turn in 0..size { groups.push(group_count + turn % period) }
+    group_count += period
+  }
+
+  (groups, group_count)
+}
