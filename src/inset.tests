@@ -1,0 +1,50 @@
+import random
+import ./geometry { direction, point }
+
+fn shape(corners: [(Int, Int)]) -> Polygon { corners.map(((x, y)) => point(F64(x), F64(y))) }
+
+fn islands(polygon: [Point], depth: F64) -> List<Polygon> {
+  inset(polygon, depth).map(sides => sides.map(side => side.from))
+}
+
+test "a rectangle shrinks, and then is gone" {
+  rectangle = shape([(0, 0), (3, 0), (6, 0), (6, 4), (0, 4)])
+  [island] = islands(rectangle, 1.0) else panic("not one island")
+  expect (geometry.area(island) - 8.0).abs() < 1e-6
+  expect islands(rectangle, each(2.01, 5.0, 50.0)) == []
+  expect 1.98 <= greatest_depth(rectangle) <= 2.0
+}
+
+test "a narrow neck closes" {
+  bone = shape([(0, 0), (14, 0), (14, 6), (8, 6), (8, 2), (6, 2), (6, 6), (0, 6)])
+  expect islands(bone, 0.9).size == 1 and islands(bone, 1.1).size == 2
+}
+
+type Corners = Int where 4 <= it <= 14
+
+test "a point is left just when it's deep enough" (seed: u32, corners: Corners) {
+  var rng = random.new(seed), polygon = List<Point>()
+  for i in 0..corners {
+    polygon.push(direction(i, corners) * (0.2 + 0.8 * rng.float()))
+  }
+
+  depth = 0.01 + 0.4 * rng.float()
+  left = islands(polygon, depth)
+  for _ in 0..100 {
+    p = point(2.0 * rng.float() - 1.0, 2.0 * rng.float() - 1.0)
+    clearance = if geometry.contains(polygon, p) {
+      geometry.distance_to_edge(polygon, p)
+    } else {
+      0.0
+    }
+
+    count = left.count(island => geometry.contains(island, p))
+
+    // The steps around a concave corner take up to 0.5% more.
+    if clearance < depth {
+      expect count == 0
+    } else if clearance > 1.006 * depth {
+      expect count == 1
+    }
+  }
+}
