@@ -9,6 +9,7 @@ import ./toppings { Menu }
 import ./tray { Symmetry, Tray }
 
 type Kinds = List<Kind> where it.size > 0
+type Rounding = Int where 0 <= it <= 90
 type Percent = F64 where 0.0 < it <= 100.0, "has to be above 0, and at most 100"
 
 // Fills a tray with cookies that have spread into each other, and draws it as SVG.
@@ -21,6 +22,9 @@ data Options {
   symmetry: Symmetry = 1,        // how many times the pattern repeats around the center
   toppings: Menu = Menu.full(),  // the toppings to choose from
   tolerance: Percent = 1.0,      // how far a cell's area may be from its share
+  rounding: Rounding = 55,       // how round the corners are, in percent
+  rings: Size = 2,               // how many rings to pipe on each cookie
+  guides: Bool,                  // also draw the cells before rounding, with their numbers
   rounds: Size = 60,             // how many times to move the centers and adjust the weights
   seed: Int = 1,                 // chooses how the disks are scattered
   out: cli.File?,                // save the picture here instead of printing it
@@ -63,8 +67,14 @@ fn design(options: Options) -> Output {
   }
 
   choice = toppings.choose(options.toppings, batch, baked.tiling.borders, options.seed)
+  style = picture.Style {
+    roundness: F64(options.rounding) / 100.0,
+    rings: options.rings,
+    has_guides: options.guides,
+  }
+
   Output {
-    svg: picture.draw(tray, baked.tiling, choice.toppings),
+    svg: picture.draw(tray, baked.tiling, choice.toppings, style),
     report: report.areas(baked, tray, batch, options.tolerance) + report.matches(choice),
   }
 }

@@ -21,6 +21,25 @@ test "the same command prints or saves the same picture, and a seed changes it" 
   })
 }
 
+test "each cookie is drawn with its rings, and with its cell if asked" with scenarios {
+  (options, rings, cells) =
+    each(("", 2, 0), ("--rings 0 --rounding 0", 0, 0), ("--rings 5 --rounding 90 --guides", 5, 13))
+  with_tool(() => {
+    svg = run_command("4x60 9x30 -s 3 {options}").stdout
+    expect svg.count(`<g id="cookie-`) == 13 and svg.count(`<path id="cell-`) == cells
+    expect svg.count(`<path class="ring" d="M`) == 13 * rings
+  })
+}
+
+test "the picture has the toppings that the report names" with scenarios {
+  with_tool(() => {
+    svg = run_command("3x40 -s 3 --toppings lemon,vanilla").stdout
+    expect svg.contains(`id="cookie-1" class="lemon"`)
+      and svg.contains(`id="cookie-3" class="lemon"`)
+    expect svg.contains(`id="cookie-2" class="vanilla"`)
+  })
+}
+
 test "cells that miss their areas are listed" with scenarios {
   with_tool(() => {
     result = run_command("1x20 2x10 -s 2 -t rectangle:60x10 --rounds 0")

@@ -1,27 +1,45 @@
 // Draws the tray as SVG.
 import markup
-import ./geometry { Bounds, Point }
+import parallel
+import ./geometry { Bounds }
+import ./icing
+import ./rounding { Cookie, Roundness }
+import ./svg { length, pair, polygon_path }
 import ./tiling { Tiling }
 import ./toppings { Topping }
 import ./tray { Tray }
 
-// The picture's own units, per tray radius. Its width and height give the size in millimeters.
-const scale = 1000.0
-
 // The width of the tray's lip, which lies outside its outline.
 const lip = 0.03
 
-pub fn draw(tray: Tray, tiling: Tiling, toppings: [Topping]) -> Text {
-  cookies = List.filled_by(toppings.size, i => draw_cookie(tiling.polygons[i], toppings[i]))
+pub data Style { roundness: Roundness, rings: Size, has_guides: Bool }
+
+pub fn draw(tray: Tray, tiling: Tiling, toppings: [Topping], style: Style) -> Text {
+  seam = 0.02 * (tray.area() / F64(toppings.size)).sqrt()
+  cookies = parallel.filled_by(toppings.size, i => {
+    cookie = Cookie.new(tiling.polygons[i], style.roundness)
+    group(i, toppings[i], icing.draw(cookie, toppings[i], style.rings, seam))
+  })
+
+  guides: Html = if style.has_guides { draw_guides(tiling) } else { "" }
+
   page = Bounds.of(tray.outline).grown(2.0 * lip)
   size = page.high - page.low
   size_mm = size * tray.radius_mm
-  svg: Html = """
+  document: Html = """
     <svg xmlns="http://www.w3.org/2000/svg" width="{size_mm.x.to_fixed(3)}mm" height="{size_mm.y.to_fixed(3)}mm" viewBox="{pair(page.low)} {pair(size)}" stroke-linejoin="round" stroke-linecap="round">
-    {draw_tray(tray)}{cookies}{draw_guides(tiling)}</svg>
+    {draw_tray(tray)}{cookies}{guides}</svg>
 
     """
-  svg.xml()
+  document.xml()
+}
+
+fn group(cookie: Int, topping: Topping, layers: Html) -> Html {
+  """
+    <g id="cookie-{cookie + 1}" class="{topping.name}">
+    {layers}</g>
+
+    """
 }
 
 fn draw_tray(tray: Tray) -> Html {
@@ -29,22 +47,6 @@ fn draw_tray(tray: Tray) -> Html {
   """
     <path d="{outline}" fill="none" stroke="#b87948" stroke-width="{length(2.0 * lip)}"/>
     <path id="tray" d="{outline}" fill="#4a2c1c" stroke="#4a2c1c" stroke-width="{length(0.8 * lip)}"/>
-
-    """
-}
-
-table icing_color(topping: Topping) -> Str {
-  :vanilla    => "#fff4dc"
-  :strawberry => "#f58fa8"
-  :pistachio  => "#a9c97a"
-  :chocolate  => "#6b3a22"
-  :lemon      => "#fbdc5c"
-  :blueberry  => "#9a8ad0"
-}
-
-fn draw_cookie(polygon: [Point], topping: Topping) -> Html {
-  """
-    <path class="{topping.name}" d="{polygon_path(polygon)}" fill="{icing_color(topping)}"/>
 
     """
 }
@@ -68,9 +70,3 @@ fn draw_guides(tiling: Tiling) -> Html {
 
     """
 }
-
-fn length(radii: F64) -> Text { (radii * scale).to_fixed(2) }
-
-fn pair(p: Point) -> Text { "{length(p.x)} {length(p.y)}" }
-
-fn polygon_path(polygon: [Point]) -> Text { "M{polygon.map(corner => pair(corner)).join("L")}Z" }

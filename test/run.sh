@@ -4,7 +4,7 @@ set -eu
 
 "$PROGRAM" 7x60 24x35 30x20 --symmetry 6 --out tray.svg 2> report
 grep -qx '61 cells, all within 1% of their areas' report
-[ "$(grep -c 'id="cell-' tray.svg)" = 61 ]
+[ "$(grep -c 'id="cookie-' tray.svg)" = 61 ]
 
 # Another run, however its work is shared among the cores, draws the same picture.
 "$PROGRAM" 7x60 24x35 30x20 --symmetry 6 2> /dev/null | cmp - tray.svg

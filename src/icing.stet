@@ -1,0 +1,47 @@
+// How one cookie looks: its dough, a pool of icing, and the rings that are piped on that.
+import markup
+import ./rounding { Cookie }
+import ./svg { length }
+import ./toppings { Topping }
+
+data Colors { icing: Str, edge: Str, piping: Str }
+
+table colors(topping: Topping) -> Colors {
+  :vanilla    => Colors { icing: "#fff4dc", edge: "#ecd3a4", piping: "#c98f55" }
+  :strawberry => Colors { icing: "#f58fa8", edge: "#dd6a88", piping: "#ffe3ea" }
+  :pistachio  => Colors { icing: "#a9c97a", edge: "#84a857", piping: "#eef7d8" }
+  :chocolate  => Colors { icing: "#6b3a22", edge: "#4e2713", piping: "#d9a877" }
+  :lemon      => Colors { icing: "#fbdc5c", edge: "#e5b832", piping: "#fffbe6" }
+  :blueberry  => Colors { icing: "#9a8ad0", edge: "#7767b3", piping: "#e9e3ff" }
+}
+
+// These are distances in from the cell's edge, as parts of its depth.
+const widest_seam = 0.07
+const icing_margin = 0.26
+const last_ring_margin = 0.58
+
+// `seam` is the margin that keeps cookies apart. It's the same for all but the thinnest.
+pub fn draw(cookie: Cookie, topping: Topping, rings: Size, seam: F64) -> Html {
+  palette = colors(topping)
+  depth = cookie.depth
+  var layers = List<Html>()
+  layers.push("""
+    <path d="{path(cookie, min(seam, widest_seam * depth))}" fill="#d9964a"/>
+    <path d="{path(cookie, 0.14 * depth)}" fill="#f0c078"/>
+    <path d="{path(cookie, icing_margin * depth)}" fill="{palette.icing}" stroke="{palette.edge}" stroke-width="{length(0.035 * depth)}"/>
+
+    """)
+
+  spacing = depth * (last_ring_margin - icing_margin) / F64(max(rings, 2))
+  for ring in 1..=rings {
+    margin = icing_margin * depth + F64(ring) * spacing
+    layers.push("""
+      <path class="ring" d="{path(cookie, margin)}" fill="none" stroke="{palette.piping}" stroke-width="{length(0.28 * spacing)}"/>
+
+      """)
+  }
+
+  Html.join(layers)
+}
+
+fn path(cookie: Cookie, margin: F64) -> Text { svg.contour_path(cookie.contour(margin)) }
