@@ -1,5 +1,6 @@
 // How one cookie looks: its dough, a pool of icing, and the rings that are piped on that.
 import markup
+import ./geometry { Polygon }
 import ./rounding { Cookie }
 import ./svg { length }
 import ./toppings { Topping }
@@ -17,8 +18,12 @@ table colors(topping: Topping) -> Colors {
 
 // These are distances in from the cell's edge, as parts of its depth.
 const widest_seam = 0.07
-const icing_margin = 0.26
-const last_ring_margin = 0.58
+const icing_margin = 0.24
+const last_ring_margin = 0.48
+
+fn ring_spacing(rings: Size) -> F64 { (last_ring_margin - icing_margin) / F64(max(rings, 2)) }
+
+fn ring_margin(ring: Int, rings: Size) -> F64 { icing_margin + F64(ring) * ring_spacing(rings) }
 
 // `seam` is the margin that keeps cookies apart. It's the same for all but the thinnest.
 pub fn draw(cookie: Cookie, topping: Topping, rings: Size, seam: F64) -> Html {
@@ -27,21 +32,27 @@ pub fn draw(cookie: Cookie, topping: Topping, rings: Size, seam: F64) -> Html {
   var layers = List<Html>()
   layers.push("""
     <path d="{path(cookie, min(seam, widest_seam * depth))}" fill="#d9964a"/>
-    <path d="{path(cookie, 0.14 * depth)}" fill="#f0c078"/>
+    <path d="{path(cookie, 0.13 * depth)}" fill="#f0c078"/>
     <path d="{path(cookie, icing_margin * depth)}" fill="{palette.icing}" stroke="{palette.edge}" stroke-width="{length(0.035 * depth)}"/>
 
     """)
 
-  spacing = depth * (last_ring_margin - icing_margin) / F64(max(rings, 2))
   for ring in 1..=rings {
-    margin = icing_margin * depth + F64(ring) * spacing
+    margin = ring_margin(ring, rings) * depth
     layers.push("""
-      <path class="ring" d="{path(cookie, margin)}" fill="none" stroke="{palette.piping}" stroke-width="{length(0.28 * spacing)}"/>
+      <path class="ring" d="{path(cookie, margin)}" fill="none" stroke="{palette.piping}" stroke-width="{length(0.3 * ring_spacing(rings) * depth)}"/>
 
       """)
   }
 
   Html.join(layers)
+}
+
+// The parts of the icing that are left free inside the rings.
+pub fn free_patches(cookie: Cookie, rings: Size) -> List<Polygon> {
+  margin = ring_margin(rings, rings) + 0.03
+  loops = cookie.contour(margin * cookie.depth).loops
+  loops.map(bends => bends.flat_map(bend => [bend.arrive, bend.leave]))
 }
 
 fn path(cookie: Cookie, margin: F64) -> Text { svg.contour_path(cookie.contour(margin)) }

@@ -1,6 +1,7 @@
 // Draws the tray as SVG.
 import markup
 import parallel
+import ./garnish
 import ./geometry { Bounds }
 import ./icing
 import ./rounding { Cookie, Roundness }
@@ -15,10 +16,20 @@ const lip = 0.03
 pub data Style { roundness: Roundness, rings: Size, has_guides: Bool }
 
 pub fn draw(tray: Tray, tiling: Tiling, toppings: [Topping], style: Style) -> Text {
-  seam = 0.02 * (tray.area() / F64(toppings.size)).sqrt()
+  usual_width = (tray.area() / F64(toppings.size)).sqrt()
   cookies = parallel.filled_by(toppings.size, i => {
     cookie = Cookie.new(tiling.polygons[i], style.roundness)
-    group(i, toppings[i], icing.draw(cookie, toppings[i], style.rings, seam))
+    var layers = icing.draw(cookie, toppings[i], style.rings, 0.02 * usual_width)
+
+    // A large cookie gets more pieces of garnish, and only somewhat larger ones.
+    radius =
+      (0.1 * (usual_width * cookie.depth).sqrt()).clamp(0.08 * cookie.depth, 0.3 * cookie.depth)
+    facing = geometry.direction(i % tray.symmetry, tray.symmetry)
+    for patch in icing.free_patches(cookie, style.rings) {
+      layers.add(garnish.draw(toppings[i], patch, radius, facing, i / tray.symmetry))
+    }
+
+    group(i, toppings[i], layers)
   })
 
   guides: Html = if style.has_guides { draw_guides(tiling) } else { "" }
@@ -28,7 +39,7 @@ pub fn draw(tray: Tray, tiling: Tiling, toppings: [Topping], style: Style) -> Te
   size_mm = size * tray.radius_mm
   document: Html = """
     <svg xmlns="http://www.w3.org/2000/svg" width="{size_mm.x.to_fixed(3)}mm" height="{size_mm.y.to_fixed(3)}mm" viewBox="{pair(page.low)} {pair(size)}" stroke-linejoin="round" stroke-linecap="round">
-    {draw_tray(tray)}{cookies}{guides}</svg>
+    {garnish.shapes}{draw_tray(tray)}{cookies}{guides}</svg>
 
     """
   document.xml()

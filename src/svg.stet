@@ -7,6 +7,9 @@ const scale = 10_000.0
 
 pub fn length(radii: F64) -> Text { (radii * scale).to_fixed(1) }
 
+// The factor that makes 100 units this long.
+pub fn hundredth(radii: F64) -> Text { (radii * scale / 100.0).to_fixed(3) }
+
 pub fn pair(p: Point) -> Text { "{length(p.x)} {length(p.y)}" }
 
 pub fn polygon_path(polygon: [Point]) -> Text {
