@@ -56,8 +56,7 @@ fn read_shape(description: Str, symmetry: Symmetry) -> Polygon {
       [geometry.origin, point(far.x, 0.0), far, point(0.0, far.y)]
     }
     ["polygon", sides, width] => around(read_count(sides), read_length(width), _ => 1.0)
-    ["star", points, width] =>
-      around(2 * read_count(points), read_length(width), i => if i % 2 == 0 { 1.0 } else { 0.6 })
+    ["star", points, width] => star(read_count(points), read_length(width))
     ["flower", petals, width] => flower(read_count(petals), read_length(width))
     ["heart", width] => heart(read_length(width))
     ["outline", corners] => corners.words().map(corner => read_corner(corner))
@@ -93,6 +92,12 @@ fn read_corner(text: Str) -> Point {
 // Corners at equal angles, starting from the top. `reach` gives each one's share of the radius.
 fn around(count: Size, width: F64, reach: fn(Int) -> F64) -> Polygon {
   List.filled_by(count, i => point(0.0, -width / 2.0 * reach(i)).rotate(direction(i, count)))
+}
+
+// The notches go 30% deeper than the straight line from one tip to the next.
+fn star(points: Int, width: F64) -> Polygon {
+  notch = 0.7 * direction(1, 2 * points).x
+  around(2 * points, width, i => if i % 2 == 0 { 1.0 } else { notch })
 }
 
 fn flower(petals: Int, width: F64) -> Polygon {

@@ -10,7 +10,8 @@ test "shapes have the areas that their sizes say" {
   expect is_near(area_mm("oval:200x100", 2), 15_708.0)
   expect is_near(area_mm("rectangle:30x20", 2), 600.0)
   expect is_near(area_mm("polygon:6:200", 3), 25_981.0)
-  expect is_near(area_mm("star:6:200", 6), 18_000.0)
+  expect is_near(area_mm("star:6:200", 6), 0.7 * 25_981.0)
+  expect is_near(area_mm("star:3:200", 3), 0.7 * 12_990.0)
   expect is_near(area_mm("heart:241.42", 1), 35_708.0)
   expect 0.7 * 31_416.0 < area_mm("flower:6:200", 6) < 31_416.0
 }
