@@ -75,7 +75,8 @@ fn design(options: Options) -> Output {
 
   Output {
     svg: picture.draw(tray, baked.tiling, choice.toppings, style),
-    report: report.areas(baked, tray, batch, options.tolerance) + report.matches(choice),
+    report: report.areas(baked, tray, batch, options.tolerance)
+      + report.matches(choice, baked.tiling.borders, tray),
   }
 }
 

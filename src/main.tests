@@ -57,7 +57,7 @@ test "a match is called unavoidable only when the search got to the end" with sc
   with_tool(() => {
     expect run_command("3x40 -s 3 --toppings lemon,vanilla").stderr.lines()[1..] == [
       "1 pair of neighbors has the same topping, which is unavoidable:",
-      "  cells 1 and 3 are both lemon",
+      "  cells 1 and 3 are both lemon, along 149.98 mm",
     ]
     expect run_command("120x40 -s 6 --toppings lemon,vanilla").stderr
       .lines()[1]

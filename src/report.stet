@@ -1,6 +1,7 @@
 // What the designer is told beside the picture. Cells are numbered from 1.
 import ./baking { Baked }
 import ./batch { Batch }
+import ./tiling { Border }
 import ./toppings { Choice }
 import ./tray { Tray }
 
@@ -31,7 +32,7 @@ fn places(tolerance_percent: F64) -> Int {
   (2.0 - tolerance_percent.log10().floor()).to_int_clamped(2, 16)
 }
 
-pub fn matches(choice: Choice) -> List<Text> {
+pub fn matches(choice: Choice, borders: [Border], tray: Tray) -> List<Text> {
   if choice.matches.is_empty() { return ["no neighbors have the same topping"] }
 
   pairs = choice.matches.size.with_noun("pair of neighbors has", "pairs of neighbors have")
@@ -42,8 +43,13 @@ pub fn matches(choice: Choice) -> List<Text> {
   }
 
   var lines: List<Text> = ["{pairs} the same topping, {verdict}:"]
+
+  // Four cells that seem to meet at a corner may have a hairline edge there, so give its length.
+  lengths = Map.of(borders, border => ((border.a, border.b), border.length * tray.radius_mm))
   for (a, b) in choice.matches {
-    lines.push("  cells {a + 1} and {b + 1} are both {choice.toppings[a].name}")
+    length = lengths.get((a, b)) else panic("a match is on a border")
+    shown = if length < 0.01 { "under 0.01" } else { length.to_fixed(2) }
+    lines.push("  cells {a + 1} and {b + 1} are both {choice.toppings[a].name}, along {shown} mm")
   }
 
   lines
