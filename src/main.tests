@@ -89,6 +89,16 @@ test "a value that's out of range is refused" with scenarios {
   })
 }
 
+// Between two halves, the center cookie's cell would be a strip that's too thin to have corners.
+test "when no cells pass the checks, nothing is drawn" with scenarios {
+  with_tool(() => {
+    expect run_command("1x1 2x50000 -s 2") == CommandResult {
+      exit_code: 1,
+      stderr: "cookies: no way was found to cut this tray into these cookies, but another --seed may find one\n",
+    }
+  })
+}
+
 test "a picture that can't be saved is an error" with scenarios {
   with_tool(() => {
     expect run_command("2x40 -o missing/tray.svg").exit_code == 3
