@@ -18,3 +18,22 @@
    doesn't count, and a match is called unavoidable only if it is.
 6. A rounded cookie and its rings stay inside their own cell.
 7. The same command always draws the same picture.
+
+## Other rules
+- A circle or an oval is a polygon of at least 180 sides, and areas are shares of that polygon.
+- The width of a polygon, a star or a flower is that of the circle through its tips. In an outline, y
+  points down the page.
+- A typed outline may be off its symmetry by 0.1% of its radius, and is then made exactly symmetric.
+- A symmetry is at most 360, as is a number of sides, points or petals.
+- A cookie whose share is under 1e-10 of the square of the tray's radius is refused as too small.
+- Corners within 1e-7 of the tray's radius are one corner. Any longer edge makes two cells neighbors.
+- Where a notch cuts a scrap off a cell, the scrap joins the cell that it shares its longest edge with.
+  Areas are measured after that.
+- Cells are numbered in the order of the sizes given, with the center cookie last.
+- A size that's given twice counts as two sizes, and each count has to suit the symmetry.
+- Turned copies have the same topping, unless they touch or the search breaks them up to be rid of a
+  match. With few cookies, some toppings may go unused.
+- If matches remain and there are too many choices to try, the report says that the search found no
+  choice with fewer, and doesn't call them unavoidable.
+- A cell gets less rounding than was asked for if that would split its cookie, or take over 30% of it.
+- The tray's lip is drawn outside its outline, so the page is a little larger than the tray.

@@ -14,7 +14,7 @@ pub data Contour { radius: F64, loops: List<List<Bend>> }
 
 pub type Cookie { pub readonly cell: Polygon, pub readonly depth: F64, roundness: F64 }
 
-// A concave cell gets less rounding if the disk would miss an arm of it, or not get through a neck.
+// A cell gets less rounding if the disk would miss an arm of it, or not get through a neck.
 pub fn Cookie.new(take cell: Polygon, roundness: Roundness) -> Cookie {
   depth = inset.greatest_depth(cell)
   var gentler: F64 = roundness
