@@ -30,12 +30,12 @@ pub type Batch {
   pub readonly cookies: List<Size>,  // Each cookie's position in `kinds`.
 }
 
-// More than one cookie was left over when each count was divided by the symmetry.
-pub data UnevenCounts {}
+// `uneven_counts` means that dividing each count by the symmetry left more than one cookie over.
+pub type Problem = no_cookies | uneven_counts
 
 pub fn Batch.new(kinds: [Kind], symmetry: Symmetry) -> Batch {
-  // An order is refused only if more than one cookie would have to be in the center.
-  claim fails == (kinds.sum(kind => kind.count % symmetry) > 1)
+  // An order is refused only if it's empty, or more than one cookie would have to be in the center.
+  claim fails == (kinds.is_empty() or kinds.sum(kind => kind.count % symmetry) > 1)
   claim if succeeds {
     result.symmetry == symmetry and identical(result.kinds, kinds)
   }
@@ -54,6 +54,8 @@ pub fn Batch.new(kinds: [Kind], symmetry: Symmetry) -> Batch {
 
   claim if succeeds { result.cookies.size % symmetry <= 1 }
 
+  if kinds.is_empty() { fail Problem.no_cookies }
+
   var cookies = List<Size>(), center: Size? = none
   for at, kind in kinds {
     invariant kinds[..at].sum(done => done.count % symmetry) == if center is none { 0 } else { 1 }
@@ -67,7 +69,7 @@ pub fn Batch.new(kinds: [Kind], symmetry: Symmetry) -> Batch {
     invariant cookies.size % symmetry == 0 and has_whole_orbits(cookies, symmetry)
 
     left_over = kind.count % symmetry
-    if left_over > 1 or (left_over == 1 and center is not none) { fail UnevenCounts {} }
+    if left_over > 1 or (left_over == 1 and center is not none) { fail Problem.uneven_counts }
     if left_over == 1 { center = at }
     add_orbits(edit cookies, kind.count / symmetry, at, symmetry)
   }

@@ -19,9 +19,11 @@ test "without symmetry, nothing is pinned to the center" {
   expect not Batch.new([kind("1x50")], 1).is_center(0)
 }
 
+test "an empty order is refused" { expect Batch.new([], 6) fails :no_cookies }
+
 test "only one cookie can be left over" {
-  expect Batch.new([kind("8x50")], 6) fails UnevenCounts {}
-  expect Batch.new([kind("7x50"), kind("1x20")], 6) fails UnevenCounts {}
+  expect Batch.new([kind("8x50")], 6) fails :uneven_counts
+  expect Batch.new([kind("7x50"), kind("1x20")], 6) fails :uneven_counts
 }
 
 test "a cookie twice as wide gets four times the area" {

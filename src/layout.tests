@@ -10,6 +10,14 @@ fn scattered(shape: Str, kinds: Str, symmetry: Symmetry, seed: Int) -> Layout {
   Layout.new(tray, batch, scatter.scatter(tray, batch, edit rng))
 }
 
+fn all_have_cells(seed: Int) -> Bool {
+  scattered("star:4:100", "1x40 20x10", 4, seed).state.areas.all(area => area > 0.0)
+}
+
+test "every scattered disk gets a cell" (seed: u32) { expect all_have_cells(seed) }
+
+test "a disk whose center landed on another one gets a cell" { expect all_have_cells(981) }
+
 test "the weights alone bring every cell to its area" {
   var layout = scattered(each("circle:300", "star:6:300"), "7x60 24x35 30x12", 6, each(0..3))
   expect layout.worst_error() > 0.05

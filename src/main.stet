@@ -8,14 +8,13 @@ import ./report
 import ./toppings { Menu }
 import ./tray { Symmetry, Tray }
 
-type Kinds = List<Kind> where it.size > 0
 type Rounding = Int where 0 <= it <= 90
 type Percent = F64 where 0.0 < it <= 100.0, "has to be above 0, and at most 100"
 
 // Fills a tray with cookies that have spread into each other, and draws it as SVG.
 // Give each size of cookie as COUNTxDIAMETER, as in: cookies 7x60 24x35 30x20 -s 6 -o tray.svg
 data Options {
-  kinds: Kinds,
+  kinds: List<Kind>,
   // in mm: circle:W, oval:WxH, rectangle:WxH, polygon:SIDES:W, star:POINTS:W, flower:PETALS:W,
   // heart:W or 'outline:X,Y X,Y ...'
   tray: Text = "circle:300",
@@ -49,11 +48,13 @@ fn design(options: Options) -> Output {
     fail Refusal { exit_code: 2, message: "--tray: {problem.message}" }
   }
 
-  batch = Batch.new(options.kinds, options.symmetry) catch _ {
-    fail Refusal {
-      exit_code: 2,
-      message: "each count has to be a multiple of {options.symmetry} for that symmetry, apart from one extra cookie for the center",
+  batch = Batch.new(options.kinds, options.symmetry) catch problem {
+    message: Text = match problem {
+      :no_cookies => "give at least one size of cookie, as in 6x45 (see --help)"
+      :uneven_counts => "each count has to be a multiple of {options.symmetry} for that symmetry, apart from one extra cookie for the center"
     }
+
+    fail Refusal { exit_code: 2, message }
   }
 
   settings = baking.Settings {
