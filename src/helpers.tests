@@ -35,9 +35,15 @@ pub data Job {
 pub fn Job.tray(self) -> Tray { Tray.read(@shape.description, @shape.symmetry) }
 
 // The large cookies are 60 across.
-pub fn Job.batch(self) -> Batch {
+fn Job.kinds(self) -> Text {
   symmetry = @shape.symmetry
-  order("{@large * symmetry + Int(@has_center)}x60 {2 * @small * symmetry}x{@diameter}", symmetry)
+  "{@large * symmetry + Int(@has_center)}x60 {2 * @small * symmetry}x{@diameter}"
+}
+
+pub fn Job.batch(self) -> Batch { order(@kinds(), @shape.symmetry) }
+
+pub fn Job.arguments(self, rounds: Size) -> Text {
+  "{@kinds()} -t '{@shape.description}' -s {@shape.symmetry} --seed {@seed} --rounds {rounds}"
 }
 
 pub fn Job.bake(self, rounds: Size) -> baking.Baked {

@@ -1,5 +1,9 @@
 // These tests run the real main on a simulated machine.
+import random
 import server/scenarios { CommandResult, check_all_or_nothing, read_file, run_command }
+import ./drawing { Drawing }
+import ./geometry { Bounds, direction, distance, point }
+import ./helpers { Job }
 
 fn with_tool(scene: fn()) {
   scenarios.run(main, autostart: false, files: [("old.svg", "an older picture")], scene)
@@ -107,4 +111,64 @@ test "a picture that can't be saved is an error" with scenarios {
 
 test "whatever fails, the file holds the old picture or the new one" with scenarios {
   with_tool(() => check_all_or_nothing("1x40 -t polygon:3:10 -o old.svg"))
+}
+
+// The tests from here on judge only what the designer gets: the picture and the report's lines.
+fn designed(arguments: Str) -> (Drawing, List<Text>) {
+  result = run_command("{arguments} --guides")
+  expect result.exit_code == 0
+  (Drawing.read(result.stdout), result.stderr.lines().map(line => copy line))
+}
+
+test "the tray is drawn at its real size, on a page that's a little larger" with scenarios {
+  (shape, width, height) = each(
+    ("circle:300", 300.0, 300.0),
+    ("oval:90x40", 90.0, 40.0),
+    ("rectangle:200x1200", 200.0, 1200.0),
+    ("polygon:4:50", 50.0, 50.0),
+    ("star:4:70", 70.0, 70.0),
+    ("flower:8:260", 260.0, 260.0),
+    ("heart:100", 100.0, 91.42),
+    ("outline:10,10 90,10 10,70", 80.0, 60.0),
+  )
+  with_tool(() => {
+    (drawn, _) = designed("1x10 -t '{shape}' --rounds 0")
+    tray = Bounds.of(drawn.tray)
+    expect distance(tray.high - tray.low, point(width, height)) < 1e-3 * width
+    for border in [tray.low - drawn.page.low, drawn.page.high - tray.high] {
+      expect [border.x, border.y].all(side => 0.02 < side / max(width, height) < 0.05)
+    }
+  })
+}
+
+test "a typed outline isn't mirrored or turned" with scenarios {
+  with_tool(() => {
+    (drawn, _) = designed("1x10 -t 'outline:0,0 80,0 0,60'")
+    low = Bounds.of(drawn.tray).low
+    for corner in [point(0.0, 0.0), point(80.0, 0.0), point(0.0, 60.0)] {
+      expect drawn.tray.any(p => distance(p - low, corner) < 0.01)
+    }
+  })
+}
+
+test "the drawn cells cover the drawn tray once, and have its symmetry" (job: Job) with scenarios {
+  set_time_limit(120s)
+  with_tool(() => {
+    (drawn, _) = designed(job.arguments(1))
+    batch = job.batch()
+    expect drawn.cells.size == batch.kinds.sum(kind => kind.count)
+
+    var rng = random.new(job.seed)
+    for _ in 0..50 {
+      p = drawn.page.at(rng.float(), rng.float())
+      if drawn.cells.any(cell => geometry.distance_to_edge(cell, p) < 2.0 * drawn.grain) {
+        continue
+      }
+
+      expect drawn.cells_at(p).size == Int(geometry.contains(drawn.tray, p))
+      turned = p.rotate(direction(1, job.shape.symmetry))
+      expect drawn.cells_at(p).map(cell => batch.kind(cell))
+        == drawn.cells_at(turned).map(cell => batch.kind(cell))
+    }
+  })
 }
