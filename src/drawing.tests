@@ -1,12 +1,23 @@
 // Reads a picture back from its SVG, in millimeters, as a viewer would show it. It shares no code
 // with the modules that write the SVG.
+import math { tau }
 import ./geometry { Bounds, Point, Polygon, point }
+
+// A path, with its arcs cut into short lines.
+pub data Layer { loops: List<Polygon>, stroke_width: F64, is_ring: Bool }
+
+// A piece of garnish, and the circle that it fits in.
+pub data Piece { center: Point, radius: F64 }
+
+// The layers are in the order that they're painted.
+pub data DrawnCookie { layers: List<Layer> = [], garnish: List<Piece> = [] }
 
 pub data Drawing {
   page: Bounds,
   grain: F64,  // The SVG's numbers are rounded to this, which is a tenth of its own unit.
   tray: Polygon = [],
   cells: List<Polygon> = [],  // These are only there with --guides.
+  cookies: List<DrawnCookie> = [],
 }
 
 pub fn Drawing.read(svg: Str) -> Drawing {
@@ -17,8 +28,12 @@ pub fn Drawing.read(svg: Str) -> Drawing {
 
   page = Bounds { low: point(left, top) * unit, high: point(left + width, top + height) * unit }
   var drawing = Drawing { page, grain: 0.1 * unit }
-  for line in lines {
-    if line.starts_with(`<path id="tray"`) {
+  for at, line in lines {
+    expect line.starts_with("<use ") or not line.contains("transform")
+    if line.starts_with(`<g id="cookie-`) {
+      expect attribute(line, "id") == "cookie-{drawing.cookies.size + 1}"
+      drawing.cookies.push(read_cookie(lines[at..], unit))
+    } else if line.starts_with(`<path id="tray"`) {
       drawing.tray = read_polygon(line, unit)
     } else if line.starts_with(`<path id="cell-`) {
       expect attribute(line, "id") == "cell-{drawing.cells.size + 1}"
@@ -33,11 +48,104 @@ pub fn Drawing.cells_at(self, p: Point) -> List<Int> {
   List.filled_by(@cells.size, cell => cell).filter(cell => geometry.contains(@cells[cell], p))
 }
 
+pub fn Layer.area(self) -> F64 { @loops.sum(corners => geometry.area(corners)) }
+
+// Its corners, and points along the lines between them.
+pub fn Layer.samples(self) -> List<Point> {
+  var samples = List<Point>()
+  for corners in @loops {
+    for i, corner in corners {
+      next = geometry.next_corner(corners, i)
+      samples.extend([corner, corner.mix(next, 0.33), corner.mix(next, 0.67)])
+    }
+  }
+
+  samples
+}
+
+// Whether all that's within `radius` of `center` is inside the polygon.
+pub fn holds_disk(polygon: [Point], center: Point, radius: F64) -> Bool {
+  geometry.contains(polygon, center) and geometry.distance_to_edge(polygon, center) > radius
+}
+
+// Reads the group that starts on the first line.
+fn read_cookie(lines: [Str], unit: F64) -> DrawnCookie {
+  var cookie = DrawnCookie {}
+  for line in lines[1..lines.find("</g>") else panic("a group isn't closed")] {
+    if line.starts_with("<use ") {
+      cookie.garnish.push(read_piece(line, unit))
+    } else {
+      cookie.layers.push(read_layer(line, unit))
+    }
+  }
+
+  cookie
+}
+
+fn read_piece(tag: Str, unit: F64) -> Piece {
+  ["translate", place, " rotate", _, " scale", scale, ""] =
+    attribute(tag, "transform").replace(")", "(").split('(').list() else panic("not a placing")
+  [x, y] = numbers(place) else panic("not a point")
+  Piece { center: point(x, y) * unit, radius: 100.0 * number(scale) * unit }
+}
+
+fn read_layer(tag: Str, unit: F64) -> Layer {
+  width = attribute(tag, "stroke-width")
+  Layer {
+    loops: read_path(attribute(tag, "d")).map(corners => corners.map(p => p * unit)),
+    stroke_width: if width == "" { 0.0 } else { number(width) * unit },
+    is_ring: attribute(tag, "class") == "ring",
+  }
+}
+
 fn read_polygon(tag: Str, unit: F64) -> Polygon {
-  attribute(tag, "d").trim_prefix("M").trim_suffix("Z").split('L').map(corner => {
-    [x, y] = numbers(corner) else panic("not a corner")
-    point(x, y) * unit
+  [polygon] = read_layer(tag, unit).loops else panic("not one loop")
+  polygon
+}
+
+fn read_path(path: Str) -> List<Polygon> {
+  var commands = copy path
+  for letter in ["L", "A", "Z"] { commands = commands.replace(letter, ";{letter}") }
+
+  var loops = List<Polygon>(), corners = List<Point>()
+  for command in commands.replace("ZM", "Z;M").split(';') {
+    expect command.starts_with("M") == corners.is_empty()
+    match (command.first_bytes(1), numbers(command[1..])[..]) {
+      ("M" | "L", [x, y]) => corners.push(point(x, y))
+      ("A", [radius, radius_down, _, is_large, is_clockwise, x, y]) if radius == radius_down => {
+        from = corners[corners.size - 1]
+        corners.append(arc(from, point(x, y), radius, is_large == 1.0, is_clockwise == 1.0))
+      }
+      ("Z", []) => loops.push(replace(edit corners, []))
+      else => panic("not a path")
+    }
+  }
+
+  expect corners.is_empty()
+  loops
+}
+
+// The points along an arc after `from`, by the SVG standard's rules for its two flags.
+fn arc(from: Point, to: Point, radius: F64, is_large: Bool, is_clockwise: Bool) -> List<Point> {
+  if radius == 0.0 { return [to] }
+  half = (to - from) * 0.5
+  rise = max(radius * radius - half.length_squared(), 0.0).sqrt()
+  side = if is_large == is_clockwise { -1.0 } else { 1.0 }
+  center = from + half + point(-half.y, half.x).normalize_or_zero() * (side * rise)
+
+  short_way = 2.0 * half.length().atan2(rise)
+  sweep = if is_large { tau - short_way } else { short_way }
+  steps = (sweep / 0.1).ceil().to_int_clamped(1, 63)
+  List.filled_by(steps, step => {
+    angle = (if is_clockwise { sweep } else { -sweep }) * F64(step + 1) / F64(steps)
+    center + (from - center).rotate(point(angle.cos(), angle.sin()))
   })
+}
+
+test "an arc's flags choose among the four ways between two points" {
+  (flags, area) = each(("0 1", 28.54), ("0 0", -28.54), ("1 1", 285.62), ("1 0", -285.62))
+  [polygon] = read_path("M10 0A10 10 0 {flags} 0 10Z") else panic("not one loop")
+  expect (geometry.area(polygon) / area - 1.0).abs() < 0.01
 }
 
 // This is empty if the tag doesn't have the attribute.

@@ -1,7 +1,7 @@
 // These tests run the real main on a simulated machine.
 import random
 import server/scenarios { CommandResult, check_all_or_nothing, read_file, run_command }
-import ./drawing { Drawing }
+import ./drawing { Drawing, holds_disk }
 import ./geometry { Bounds, direction, distance, point }
 import ./helpers { Job }
 
@@ -170,5 +170,49 @@ test "the drawn cells cover the drawn tray once, and have its symmetry" (job: Jo
       expect drawn.cells_at(p).map(cell => batch.kind(cell))
         == drawn.cells_at(turned).map(cell => batch.kind(cell))
     }
+  })
+}
+
+// Each layer has to be inside the one that it's painted on, and the first inside the cell.
+fn expect_cookies_in_their_cells(drawn: Drawing, rings: Size) {
+  expect drawn.cookies.size == drawn.cells.size
+  for at, cookie in drawn.cookies {
+    expect cookie.layers.map(layer => layer.is_ring)
+      == List.filled(3, false) + List.filled(rings, true)
+    var beneath: List<geometry.Polygon> = [drawn.cells[at]]
+    for layer in cookie.layers {
+      expect layer.area() > 0.0
+      for p in layer.samples() {
+        expect beneath.any(polygon => holds_disk(polygon, p, layer.stroke_width / 2.0))
+      }
+
+      beneath = copy layer.loops
+    }
+
+    for piece in cookie.garnish {
+      expect beneath.any(polygon => holds_disk(polygon, piece.center, piece.radius))
+    }
+  }
+}
+
+type Rings = Int where 0 <= it <= 5
+
+test "each cookie is drawn inside its own cell, with its rings and garnish" (
+  job: Job,
+  rounding: Rounding,
+  rings: Rings,
+) with scenarios {
+  set_time_limit(120s)
+  with_tool(() => {
+    (drawn, _) = designed("{job.arguments(2)} --rounding {rounding} --rings {rings}")
+    expect_cookies_in_their_cells(drawn, rings)
+  })
+}
+
+test "the guides change nothing else in the picture" with scenarios {
+  with_tool(() => {
+    plain = run_command("4x60 9x30 -s 3").stdout
+    guided = run_command("4x60 9x30 -s 3 --guides").stdout
+    expect guided.cut_text(`<g id="guides"`).0 + "</svg>\n" == plain
   })
 }
