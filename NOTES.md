@@ -36,4 +36,6 @@
 - If matches remain and there are too many choices to try, the report says that the search found no
   choice with fewer, and doesn't call them unavoidable.
 - A cell gets less rounding than was asked for if that would split its cookie, or take over 30% of it.
+  Its icing and rings get less again if that would split them. They part only at a neck that's too
+  narrow for them without any rounding, and then their corners are sharp.
 - The tray's lip is drawn outside its outline, so the page is a little larger than the tray.

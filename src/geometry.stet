@@ -63,11 +63,15 @@ pub fn contains(polygon: [Point], p: Point) -> Bool {
   is_inside
 }
 
-pub fn distance_to_segment(p: Point, a: Point, b: Point) -> F64 {
+pub fn nearest_on_segment(p: Point, a: Point, b: Point) -> Point {
   along = (p - a).dot(b - a)
-  if along <= 0.0 { return distance(p, a) }
+  if along <= 0.0 { return a }
   length_squared = (b - a).length_squared()
-  distance(p, if along >= length_squared { b } else { a.mix(b, along / length_squared) })
+  if along >= length_squared { b } else { a.mix(b, along / length_squared) }
+}
+
+pub fn distance_to_segment(p: Point, a: Point, b: Point) -> F64 {
+  distance(p, nearest_on_segment(p, a, b))
 }
 
 pub fn distance_to_edge(polygon: [Point], p: Point) -> F64 {

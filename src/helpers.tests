@@ -1,10 +1,24 @@
+import random
 import ./baking
 import ./batch { Batch, Kind }
+import ./geometry { Polygon, direction }
 import ./tray { Symmetry, Tray }
 
 // The batch for an order such as "6x40 12x25".
 pub fn order(kinds: Str, symmetry: Symmetry) -> Batch {
   Batch.new(kinds.words().map(word => Kind.read(word) else panic("not a kind")), symmetry)
+}
+
+pub type Corners = Int where 4 <= it <= 14
+
+// A polygon with spikes, notches and necks at random.
+pub fn jagged(corners: Corners, edit rng: random.Rng) -> Polygon {
+  var polygon: Polygon = []
+  for i in 0..corners {
+    polygon.push(direction(i, corners) * (0.2 + 0.8 * rng.float()))
+  }
+
+  polygon
 }
 
 pub table Shape | description: Str                          | symmetry: Symmetry {

@@ -4,6 +4,9 @@ import ./geometry { Point, Polygon, distance }
 // Around a concave corner, the result follows a circle in steps of at most this many radians.
 const max_turn = 0.2
 
+// A corner that turns outward by fewer radians than this counts as straight.
+const least_turn = 1e-6
+
 // A part of the result's outline. It keeps its own direction, since that of a very short side can't
 // be recovered from its ends.
 pub data Side { from: Point, to: Point, heading: Point }
@@ -45,6 +48,33 @@ pub fn greatest_depth(polygon: [Point]) -> F64 {
   low
 }
 
+// The depths at which an inset may come apart. Each is the radius of a disk that just fits through
+// a neck, which is always between a concave corner and the edge across from it.
+pub fn necks(polygon: [Point]) -> List<F64> {
+  edges = sides_of(polygon)
+  var radii = List<F64>()
+  for i, edge in edges {
+    if turn_after(edges, i) >= -least_turn { continue }
+    for across in edges {
+      if across.from == edge.to or across.to == edge.to { continue }
+      middle = edge.to.mix(geometry.nearest_on_segment(edge.to, across.from, across.to), 0.5)
+      radius = distance(edge.to, middle)
+
+      // A disk that almost fits counts too, since the steps around a concave corner may close it.
+      fits = geometry.distance_to_edge(polygon, middle) > 0.99 * radius
+      if fits and geometry.contains(polygon, middle) { radii.push(radius) }
+    }
+  }
+
+  radii
+}
+
+// The angle from edge `at` to the next, which is negative at a concave corner.
+fn turn_after(edges: [Side], at: Int) -> F64 {
+  (heading, next) = (edges[at].heading, edges[(at + 1) % edges.size].heading)
+  heading.cross(next).atan2(heading.dot(next))
+}
+
 fn sides_of(polygon: [Point]) -> List<Side> {
   List.filled_by(polygon.size, i => {
     (from, to) = (polygon[i], geometry.next_corner(polygon, i))
@@ -61,9 +91,8 @@ fn margins_of(polygon: [Point], depth: F64) -> List<Margin> {
     band = [edge.from - inward, edge.to - inward, front.to, front.from]
     margins.push(Margin { sides: sides_of(band), fronts: [front] })
 
-    next = edges[(i + 1) % edges.size].heading
-    turn = edge.heading.cross(next).atan2(edge.heading.dot(next))
-    if turn < -1e-6 {
+    turn = turn_after(edges, i)
+    if turn < -least_turn {
       rim = fan_rim(edge.to, inward, turn)
       margins.push(Margin {
         sides: sides_of(rim.reversed() + [edge.to]),

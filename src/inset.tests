@@ -1,5 +1,6 @@
 import random
-import ./geometry { direction, point }
+import ./geometry { point }
+import ./helpers { Corners }
 
 fn shape(corners: [(Int, Int)]) -> Polygon { corners.map(((x, y)) => point(F64(x), F64(y))) }
 
@@ -18,16 +19,13 @@ test "a rectangle shrinks, and then is gone" {
 test "a narrow neck closes" {
   bone = shape([(0, 0), (14, 0), (14, 6), (8, 6), (8, 2), (6, 2), (6, 6), (0, 6)])
   expect islands(bone, 0.9).size == 1 and islands(bone, 1.1).size == 2
+  expect necks(bone) == [1.0, 1.0]
+  expect necks(shape([(0, 0), (3, 0), (6, 0), (6, 4), (0, 4)])) == []
 }
 
-type Corners = Int where 4 <= it <= 14
-
 test "a point is left just when it's deep enough" (seed: u32, corners: Corners) {
-  var rng = random.new(seed), polygon = List<Point>()
-  for i in 0..corners {
-    polygon.push(direction(i, corners) * (0.2 + 0.8 * rng.float()))
-  }
-
+  var rng = random.new(seed)
+  polygon = helpers.jagged(corners, edit rng)
   depth = 0.01 + 0.4 * rng.float()
   left = islands(polygon, depth)
   for _ in 0..100 {

@@ -186,6 +186,11 @@ fn expect_cookies_in_their_cells(drawn: Drawing, rings: Size) {
         expect beneath.any(polygon => holds_disk(polygon, p, layer.stroke_width / 2.0))
       }
 
+      // Where a layer is in pieces, they don't overlap.
+      for corners in layer.loops {
+        expect corners.all(p => layer.loops.count(other => holds_disk(other, p, drawn.grain)) == 0)
+      }
+
       beneath = copy layer.loops
     }
 
@@ -206,6 +211,18 @@ test "each cookie is drawn inside its own cell, with its rings and garnish" (
   with_tool(() => {
     (drawn, _) = designed("{job.arguments(2)} --rounding {rounding} --rings {rings}")
     expect_cookies_in_their_cells(drawn, rings)
+  })
+}
+
+// The tray's notches give cells 6 to 10 a neck, which only the outermost layer's rounding cleared.
+test "a cookie with two lobes is iced and ringed in one piece" with scenarios {
+  with_tool(() => {
+    (drawn, _) = designed("5x57 5x55 -t flower:10:259 -s 5 --seed 785 --rounding 90 --rings 3")
+    expect_cookies_in_their_cells(drawn, 3)
+    for cookie in drawn.cookies {
+      expect cookie.layers.all(layer => layer.loops.size == 1)
+      expect cookie.layers[2].area() > 0.55 * cookie.layers[0].area()
+    }
   })
 }
 

@@ -12,14 +12,29 @@ pub data Bend { arrive: Point, leave: Point }
 
 pub data Contour { radius: F64, loops: List<List<Bend>> }
 
-pub type Cookie { pub readonly cell: Polygon, pub readonly depth: F64, roundness: F64 }
+pub type Cookie {
+  pub readonly cell: Polygon,
+  pub readonly depth: F64,
+  roundness: F64,
+  clearance: F64,  // How far from the edge the disk's center can keep, and still pass every neck.
+}
 
 // A cell gets less rounding if the disk would miss an arm of it, or not get through a neck.
 pub fn Cookie.new(take cell: Polygon, roundness: Roundness) -> Cookie {
   depth = inset.greatest_depth(cell)
   var gentler: F64 = roundness
-  while gentler > 0.05 and not keeps_its_shape(cell, gentler * depth) { gentler *= 0.7 }
-  Cookie { cell, depth, roundness: gentler }
+  while gentler > 0.0 and not keeps_its_shape(cell, gentler * depth) {
+    gentler = if gentler > 0.05 { 0.7 * gentler } else { 0.0 }
+  }
+
+  // A neck that's narrower than the disk only leads to a nook, which the cookie leaves empty.
+  radius = gentler * depth
+  var clearance = F64.infinity()
+  for neck in inset.necks(cell) {
+    if neck > radius { clearance = min(clearance, max(0.98 * neck, radius)) }
+  }
+
+  Cookie { cell, depth, roundness: gentler, clearance }
 }
 
 fn keeps_its_shape(cell: [Point], radius: F64) -> Bool {
@@ -29,11 +44,12 @@ fn keeps_its_shape(cell: [Point], radius: F64) -> Bool {
   swept >= 0.7 * geometry.area(cell)
 }
 
-// The contour that's `margin` inside the cell.
+// The contour that's `margin` inside the cell. The margin narrows the necks, so the disk may have
+// to shrink further to get through them.
 pub fn Cookie.contour(self, margin: F64) -> Contour {
   require 0.0 < margin < @depth
 
-  radius = @roundness * (@depth - margin)
+  radius = min(@roundness * (@depth - margin), max(@clearance - margin, 0.0))
   Contour { radius, loops: inset.inset(@cell, margin + radius).map(sides => grown(sides, radius)) }
 }
 

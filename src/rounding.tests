@@ -1,6 +1,6 @@
 import random
 import ./geometry { distance, point }
-import ./helpers { Job }
+import ./helpers { Corners, Job }
 
 fn shape(corners: [(Int, Int)]) -> Polygon { corners.map(((x, y)) => point(F64(x), F64(y))) }
 
@@ -22,6 +22,18 @@ fn samples(bends: [Bend], radius: F64) -> Polygon {
   points
 }
 
+// The polygon of the chords, and the slice that's between each chord and its arc.
+fn area_within(bends: [Bend], radius: F64) -> F64 {
+  var area = geometry.area(bends.flat_map(bend => [bend.arrive, bend.leave]))
+  for bend in bends {
+    if bend.arrive == bend.leave { continue }
+    angle = 2.0 * min(distance(bend.arrive, bend.leave) / (2.0 * radius), 1.0).asin()
+    area += radius * radius * (angle - angle.sin()) / 2.0
+  }
+
+  area
+}
+
 test "a square gets four quarter circles" {
   contour = Cookie.new(shape([(0, 0), (10, 0), (10, 10), (0, 10)]), 0.5).contour(1.0)
   expect 1.97 <= contour.radius <= 2.0
@@ -32,9 +44,43 @@ test "a square gets four quarter circles" {
   )
 }
 
-test "a cookie with a neck stays in one piece" {
-  bone = shape([(0, 0), (14, 0), (14, 6), (8, 6), (8, 2), (6, 2), (6, 6), (0, 6)])
-  expect Cookie.new(bone, 0.9).contour(0.1).loops.size == 1
+// Two squares that are 600 wide, with a neck between them.
+fn bone(neck: Int) -> Polygon {
+  shape([
+    (0, 0),
+    (1400, 0),
+    (1400, 600),
+    (800, 600),
+    (800, neck),
+    (600, neck),
+    (600, 600),
+    (0, 600),
+  ])
+}
+
+test "a contour stays in one piece, with both lobes, as long as its margin leaves the neck open" {
+  neck = each(4, 20, 200, 400, 560)
+  cookie = Cookie.new(bone(neck), each(0.0, 0.04, 0.55, 0.9))
+  [bends] = cookie.contour(each(0.1, 0.5, 0.95) * F64(neck) / 2.0).loops else panic("not one loop")
+  expect bends.any(bend => bend.arrive.x < 600.0) and bends.any(bend => bend.arrive.x > 800.0)
+}
+
+test "rounding never splits a contour" (seed: u32, corners: Corners) {
+  var rng = random.new(seed)
+  cell = helpers.jagged(corners, edit rng)
+  cookie = Cookie.new(cell, 0.9 * rng.float())
+  for step in 1..=12 {
+    margin = 0.05 * F64(step) * cookie.depth
+    expect 1 <= cookie.contour(margin).loops.size <= inset.inset(cell, margin).size
+  }
+}
+
+test "rounding takes at most 30% of a cell" (seed: u32, corners: Corners) {
+  var rng = random.new(seed)
+  cell = helpers.jagged(corners, edit rng)
+  contour = Cookie.new(cell, 0.9 * rng.float()).contour(1e-6)
+  [bends] = contour.loops else panic("not one loop")
+  expect area_within(bends, contour.radius) > 0.699 * geometry.area(cell)
 }
 
 test "a contour is never missing, and keeps its margin inside the cell" (job: Job) {
