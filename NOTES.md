@@ -38,4 +38,6 @@
 - A cell gets less rounding than was asked for if that would split its cookie, or take over 30% of it.
   Its icing and rings get less again if that would split them. They part only at a neck that's too
   narrow for them without any rounding, and then their corners are sharp.
+- A cookie's dough is always in one piece. If the gap that's left around it would close a neck, it
+  gets a thinner gap.
 - The tray's lip is drawn outside its outline, so the page is a little larger than the tray.

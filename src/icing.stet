@@ -29,9 +29,10 @@ fn ring_margin(ring: Int, rings: Size) -> F64 { icing_margin + F64(ring) * ring_
 pub fn draw(cookie: Cookie, topping: Topping, rings: Size, seam: F64) -> Html {
   palette = colors(topping)
   depth = cookie.depth
+  edge = cookie.edge(min(seam, widest_seam * depth))
   var layers = List<Html>()
   layers.push("""
-    <path d="{path(cookie, min(seam, widest_seam * depth))}" fill="#d9964a"/>
+    <path d="{svg.contour_path(edge)}" fill="#d9964a"/>
     <path d="{path(cookie, 0.13 * depth)}" fill="#f0c078"/>
     <path d="{path(cookie, icing_margin * depth)}" fill="{palette.icing}" stroke="{palette.edge}" stroke-width="{length(0.035 * depth)}"/>
 

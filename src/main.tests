@@ -179,6 +179,7 @@ fn expect_cookies_in_their_cells(drawn: Drawing, rings: Size) {
   for at, cookie in drawn.cookies {
     expect cookie.layers.map(layer => layer.is_ring)
       == List.filled(3, false) + List.filled(rings, true)
+    expect cookie.layers[0].loops.size == 1
     var beneath: List<geometry.Polygon> = [drawn.cells[at]]
     for layer in cookie.layers {
       expect layer.area() > 0.0
@@ -223,6 +224,16 @@ test "a cookie with two lobes is iced and ringed in one piece" with scenarios {
       expect cookie.layers.all(layer => layer.loops.size == 1)
       expect cookie.layers[2].area() > 0.55 * cookie.layers[0].area()
     }
+  })
+}
+
+test "a cookie isn't cut in two by a slot that's narrower than its seam" with scenarios {
+  tray = "outline:0,0 40,0 40,40 24,40 24,0.5 20,0.5 20,37 0,30"
+  rounding = each(0, 55)
+  with_tool(() => {
+    (drawn, _) = designed("1x57 -t '{tray}' --rounding {rounding}")
+    expect_cookies_in_their_cells(drawn, 2)
+    expect drawn.cookies[0].layers[0].area() > 0.9 * geometry.area(drawn.tray)
   })
 }
 

@@ -53,6 +53,13 @@ pub fn Cookie.contour(self, margin: F64) -> Contour {
   Contour { radius, loops: inset.inset(@cell, margin + radius).map(sides => grown(sides, radius)) }
 }
 
+// The cookie's own edge, which is always one loop. If `seam` would close a neck, it gets a thinner
+// one.
+pub fn Cookie.edge(self, seam: F64) -> Contour {
+  usual = @contour(seam)
+  if usual.loops.size == 1 { usual } else { @contour(min(seam, @clearance) / 2.0) }
+}
+
 fn grown(sides: [Side], radius: F64) -> List<Bend> {
   List.filled_by(sides.size, i => {
     (side, next) = (sides[i], sides[(i + 1) % sides.size])

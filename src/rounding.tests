@@ -69,6 +69,7 @@ test "rounding never splits a contour" (seed: u32, corners: Corners) {
   var rng = random.new(seed)
   cell = helpers.jagged(corners, edit rng)
   cookie = Cookie.new(cell, 0.9 * rng.float())
+  expect cookie.edge(0.3 * cookie.depth).loops.size == 1
   for step in 1..=12 {
     margin = 0.05 * F64(step) * cookie.depth
     expect 1 <= cookie.contour(margin).loops.size <= inset.inset(cell, margin).size
