@@ -52,16 +52,20 @@ pub fn greatest_depth(polygon: [Point]) -> F64 {
 // a neck, which is always between a concave corner and the edge across from it.
 pub fn necks(polygon: [Point]) -> List<F64> {
   edges = sides_of(polygon)
+  turns = List.filled_by(edges.size, i => turn_after(edges, i))
   var radii = List<F64>()
   for i, edge in edges {
-    if turn_after(edges, i) >= -least_turn { continue }
-    for across in edges {
-      if across.from == edge.to or across.to == edge.to { continue }
-      middle = edge.to.mix(geometry.nearest_on_segment(edge.to, across.from, across.to), 0.5)
+    if turns[i] >= -least_turn { continue }
+    for j, across in edges {
+      // An edge's start is tried as the end of the one before, and no disk reaches a convex corner.
+      far = geometry.nearest_on_segment(edge.to, across.from, across.to)
+      if j == i or far == across.from or (far == across.to and turns[j] > least_turn) { continue }
+      middle = edge.to.mix(far, 0.5)
       radius = distance(edge.to, middle)
 
-      // A disk that almost fits counts too, since the steps around a concave corner may close it.
-      fits = geometry.distance_to_edge(polygon, middle) > 0.99 * radius
+      // A disk that almost fits counts too. The inset goes around the corner in steps, so it may
+      // pinch shut as much as half a step to one side of the middle.
+      fits = geometry.distance_to_edge(polygon, middle) > (1.0 - 0.6 * max_turn) * radius
       if fits and geometry.contains(polygon, middle) { radii.push(radius) }
     }
   }

@@ -227,6 +227,19 @@ test "a cookie with two lobes is iced and ringed in one piece" with scenarios {
   })
 }
 
+// Cell 2's lower edge cuts off its neck just short of the narrowest point.
+test "a ring isn't split beside a neck that no disk quite fits in" with scenarios {
+  corners = [
+    "69.1,0 22.2,9.2 24.3,24.3 32.9,79.4 0,83.6 -28.7,69.3 -43.4,43.4 -63.6,26.4 -96.4,0",
+    "-31.1,-12.9 -70.5,-70.5 -35.4,-85.4 0,-77.3 4.6,-11.1 48.1,-48.1 35.7,-14.8",
+  ].join(" ")
+  with_tool(() => {
+    (drawn, _) =
+      designed("2x57 2x11 -t 'outline:{corners}' --seed 5658 --rounds 15 --rounding 90 --rings 4")
+    expect_cookies_in_their_cells(drawn, 4)
+  })
+}
+
 test "a cookie isn't cut in two by a slot that's narrower than its seam" with scenarios {
   tray = "outline:0,0 40,0 40,40 24,40 24,0.5 20,0.5 20,37 0,30"
   rounding = each(0, 55)
