@@ -4,13 +4,13 @@ import math { tau }
 import ./geometry { Bounds, Point, Polygon, point }
 
 // A path, with its arcs cut into short lines.
-pub data Layer { loops: List<Polygon>, stroke_width: F64, is_ring: Bool }
+pub data Layer { loops: List<Polygon>, fill: Text, stroke_width: F64, is_ring: Bool }
 
 // A piece of garnish, and the circle that it fits in.
-pub data Piece { center: Point, radius: F64 }
+pub data Piece { shape: Text, center: Point, radius: F64 }
 
 // The layers are in the order that they're painted.
-pub data DrawnCookie { layers: List<Layer> = [], garnish: List<Piece> = [] }
+pub data DrawnCookie { topping: Text, layers: List<Layer> = [], garnish: List<Piece> = [] }
 
 pub data Drawing {
   page: Bounds,
@@ -48,6 +48,25 @@ pub fn Drawing.cells_at(self, p: Point) -> List<Int> {
   List.filled_by(@cells.size, cell => cell).filter(cell => geometry.contains(@cells[cell], p))
 }
 
+// How much edge two cells share, which is 0 if they only touch at a corner.
+pub fn Drawing.border_length(self, a: Int, b: Int) -> F64 {
+  var length = 0.0
+  for i, from in @cells[a] {
+    to = geometry.next_corner(@cells[a], i)
+    ends_and_middle = [from, from.mix(to, 0.5), to]
+    if ends_and_middle.all(p => geometry.distance_to_edge(@cells[b], p) < 0.01 * @grain) {
+      length += geometry.distance(from, to)
+    }
+  }
+
+  length
+}
+
+// The color of the last layer that's filled, which is the one that shows in the middle.
+pub fn DrawnCookie.icing(self) -> Text {
+  (@layers.last_where(layer => layer.fill != "none") else panic("nothing is filled")).fill
+}
+
 pub fn Layer.area(self) -> F64 { @loops.sum(corners => geometry.area(corners)) }
 
 // Its corners, and points along the lines between them.
@@ -70,7 +89,7 @@ pub fn holds_disk(polygon: [Point], center: Point, radius: F64) -> Bool {
 
 // Reads the group that starts on the first line.
 fn read_cookie(lines: [Str], unit: F64) -> DrawnCookie {
-  var cookie = DrawnCookie {}
+  var cookie = DrawnCookie { topping: attribute(lines[0], "class") }
   for line in lines[1..lines.find("</g>") else panic("a group isn't closed")] {
     if line.starts_with("<use ") {
       cookie.garnish.push(read_piece(line, unit))
@@ -86,13 +105,18 @@ fn read_piece(tag: Str, unit: F64) -> Piece {
   ["translate", place, " rotate", _, " scale", scale, ""] =
     attribute(tag, "transform").replace(")", "(").split('(').list() else panic("not a placing")
   [x, y] = numbers(place) else panic("not a point")
-  Piece { center: point(x, y) * unit, radius: 100.0 * number(scale) * unit }
+  Piece {
+    shape: attribute(tag, "href"),
+    center: point(x, y) * unit,
+    radius: 100.0 * number(scale) * unit,
+  }
 }
 
 fn read_layer(tag: Str, unit: F64) -> Layer {
   width = attribute(tag, "stroke-width")
   Layer {
     loops: read_path(attribute(tag, "d")).map(corners => corners.map(p => p * unit)),
+    fill: attribute(tag, "fill"),
     stroke_width: if width == "" { 0.0 } else { number(width) * unit },
     is_ring: attribute(tag, "class") == "ring",
   }
@@ -154,7 +178,7 @@ fn attribute(tag: Str, name: Str) -> Text {
   rest.cut('"').0
 }
 
-fn number(text: Str) -> F64 {
+pub fn number(text: Str) -> F64 {
   value = text.to_float() else panic("not a number")
   expect value.abs() < F64.infinity()
   value

@@ -1,7 +1,7 @@
 // These tests run the real main on a simulated machine.
 import random
 import server/scenarios { CommandResult, check_all_or_nothing, read_file, run_command }
-import ./drawing { Drawing, holds_disk }
+import ./drawing { Drawing, holds_disk, number }
 import ./geometry { Bounds, direction, distance, point }
 import ./helpers { Job }
 
@@ -255,5 +255,116 @@ test "the guides change nothing else in the picture" with scenarios {
     plain = run_command("4x60 9x30 -s 3").stdout
     guided = run_command("4x60 9x30 -s 3 --guides").stdout
     expect guided.cut_text(`<g id="guides"`).0 + "</svg>\n" == plain
+  })
+}
+
+table Look   | icing: Str | garnish: Str {
+  vanilla    | "#fff4dc"  | "chip"
+  strawberry | "#f58fa8"  | "sprinkle"
+  pistachio  | "#a9c97a"  | "nut"
+  chocolate  | "#6b3a22"  | "almond"
+  lemon      | "#fbdc5c"  | "zest"
+  blueberry  | "#9a8ad0"  | "berry"
+}
+
+test "each cookie has the icing and garnish of its topping" with scenarios {
+  with_tool(() => {
+    (drawn, _) = designed("7x60 12x35")
+    expect Set.of(drawn.cookies.map(cookie => cookie.topping)).size == Look.all.size
+    for cookie in drawn.cookies {
+      look = Look.from_name(cookie.topping) else panic("not a topping")
+      expect cookie.icing() == look.icing and cookie.garnish.size > 0
+      expect cookie.garnish.all(piece => piece.shape.ends_with(look.garnish))
+    }
+  })
+}
+
+// Cells are numbered from 0 here. A length of under 0.01 mm is read as 0.
+data Match { a: Int, b: Int, topping: Text, length: F64 }
+
+fn cell_named(word: Str) -> Int { (word.to_int() else panic("not a cell's number")) - 1 }
+
+fn listed_matches(lines: [Text]) -> List<Match> {
+  lines.filter_map(line => {
+    words = line.words().list()
+    ["cells", a, "and", b, "are", "both", topping, "along", length, ..] = words else return none
+    Match {
+      a: cell_named(a),
+      b: cell_named(b),
+      topping: topping.trim_suffix(","),
+      length: if length == "under" { 0.0 } else { number(length) },
+    }
+  })
+}
+
+type MenuSize = Int where 1 <= it <= 4
+
+test "the report lists just the neighbors that look alike" (job: Job, size: MenuSize)
+    with scenarios {
+  set_time_limit(120s)
+  var rng = random.new(job.seed), names = Look.all.map(look => look.name)
+  rng.shuffle(edit names)
+  menu = names[..size]
+  with_tool(() => {
+    (drawn, lines) = designed("{job.arguments(1)} --toppings {menu.join(",")}")
+    matches = listed_matches(lines)
+    count = if matches.is_empty() { "no" } else { "{matches.size.with_commas()}" }
+    expect lines[lines.size - 1 - matches.size].starts_with("{count} ")
+    expect matches.all(listed => listed.a < listed.b < drawn.cells.size)
+
+    for b, cookie in drawn.cookies {
+      expect menu.has(cookie.topping)
+      for a in 0..b {
+        is_alike = drawn.cookies[a].icing() == cookie.icing()
+        length = if is_alike { drawn.border_length(a, b) } else { 0.0 }
+        match matches.filter(listed => listed.a == a and listed.b == b) {
+          [] => expect length == 0.0
+          [listed] => {
+            expect is_alike and listed.topping == cookie.topping
+            expect (listed.length - length).abs() < 0.01 + 10.0 * drawn.grain
+          }
+          else => panic("a match is listed twice")
+        }
+      }
+    }
+  })
+}
+
+test "cookies that only meet at a corner aren't a match" with scenarios {
+  with_tool(() => {
+    (_, lines) = designed("4x40 -s 4 --toppings lemon")
+    expect listed_matches(lines).map(listed => (listed.a, listed.b))
+      == [(0, 1), (0, 3), (1, 2), (2, 3)]
+  })
+}
+
+type FewCookies = Int where 2 <= it <= 9
+
+test "no choice has fewer matches than those that are called unavoidable" (
+  count: FewCookies,
+  is_symmetric: Bool,
+  has_three_toppings: Bool,
+  seed: u16,
+) with scenarios {
+  set_time_limit(120s)
+  order = "{count}x40 -s {if is_symmetric { count - 1 } else { 1 }} --seed {seed} --rounds 1"
+  (menu, size) = if has_three_toppings {
+    ("lemon,vanilla,chocolate", 3)
+  } else {
+    ("lemon,vanilla", 2)
+  }
+
+  with_tool(() => {
+    // With one topping, every border is listed.
+    borders = listed_matches(designed("{order} --toppings lemon").1)
+    var fewest: Int = borders.size
+    for code in 0..size.pow(count - 1) {
+      choice = List.filled_by(count, cookie => code / size.pow(cookie) % size)
+      fewest = min(fewest, borders.count(border => choice[border.a] == choice[border.b]))
+    }
+
+    (_, lines) = designed("{order} --toppings {menu}")
+    expect listed_matches(lines).size == fewest
+    expect lines.any(line => line.ends_with("which is unavoidable:")) == (fewest > 0)
   })
 }
