@@ -16,7 +16,8 @@ pub data Drawing {
   page: Bounds,
   grain: F64,  // The SVG's numbers are rounded to this, which is a tenth of its own unit.
   tray: Polygon = [],
-  cells: List<Polygon> = [],  // These are only there with --guides.
+  cells: List<Polygon> = [],         // These are only there with --guides.
+  labels: List<(Text, Point)> = [],  // And so are these.
   cookies: List<DrawnCookie> = [],
 }
 
@@ -38,6 +39,10 @@ pub fn Drawing.read(svg: Str) -> Drawing {
     } else if line.starts_with(`<path id="cell-`) {
       expect attribute(line, "id") == "cell-{drawing.cells.size + 1}"
       drawing.cells.push(read_polygon(line, unit))
+    } else if line.starts_with("<text ") {
+      (_, some(label)) = line.trim_suffix("</text>").cut('>') else panic("not a label")
+      place = point(number(attribute(line, "x")), number(attribute(line, "y")))
+      drawing.labels.push((label, place * unit))
     }
   }
 

@@ -1,4 +1,5 @@
 // These tests run the real main on a simulated machine.
+import math { pi }
 import random
 import server/scenarios { CommandResult, check_all_or_nothing, read_file, run_command }
 import ./drawing { Drawing, holds_disk, number }
@@ -366,5 +367,127 @@ test "no choice has fewer matches than those that are called unavoidable" (
     (_, lines) = designed("{order} --toppings {menu}")
     expect listed_matches(lines).size == fewest
     expect lines.any(line => line.ends_with("which is unavoidable:")) == (fewest > 0)
+  })
+}
+
+// A negative `percent` is too small.
+data Miss { cell: Int, diameter: F64, percent: F64, area: F64, target: F64 }
+
+fn listed_misses(lines: [Text]) -> List<Miss> {
+  lines.filter_map(line => {
+    words = line.words().map(word => word.trim_chars(punctuation))
+    ["cell", cell, "size", size, "is", percent, "too", way, area, "mm²", "not", target] =
+      words else return none
+    Miss {
+      cell: cell_named(cell),
+      diameter: number(size),
+      percent: if way == "large" { number(percent) } else { -number(percent) },
+      area: number(area),
+      target: number(target),
+    }
+  })
+}
+
+const punctuation = ascii_set("()%:,")
+
+table Tolerance | percent: F64 {
+  tight         | 0.2
+  usual         | 1.0
+  loose         | 7.5
+  lax           | 40.0
+}
+
+test "the report lists just the drawn cells that are beyond the tolerance" (
+  job: Job,
+  tolerance: Tolerance,
+  is_adjusted: Bool,
+) with scenarios {
+  set_time_limit(120s)
+  (batch, limit) = (job.batch(), tolerance.percent)
+  dough = batch.kinds.sum(kind => F64(kind.count) * kind.diameter * kind.diameter)
+  with_tool(() => {
+    (drawn, lines) = designed("{job.arguments(Size(Int(is_adjusted)))} --tolerance {limit}")
+    misses = listed_misses(lines)
+    expect misses.all(miss => miss.cell < drawn.cells.size)
+    expect lines[0]
+      == if misses.is_empty() {
+        "{drawn.cells.size} cells, all within {limit}% of their areas"
+      } else {
+        "{drawn.cells.size} cells, with {misses.size} over {limit}% from their areas:"
+      }
+
+    for cell, polygon in drawn.cells {
+      (area, diameter) = (geometry.area(polygon), batch.kind(cell).diameter)
+      target = geometry.area(drawn.tray) * diameter * diameter / dough
+      percent = 100.0 * (area / target - 1.0)
+
+      // How far rounding the SVG's numbers and the page's width could move the area.
+      blur = geometry.perimeter(polygon) * drawn.grain + 2e-4 * max(area, target)
+      blur_percent = 100.0 * blur / target
+      match misses.filter(miss => miss.cell == cell) {
+        [] => expect percent.abs() < limit + blur_percent
+        [miss] => {
+          expect percent.abs() > limit - blur_percent and miss.diameter == diameter
+          expect (miss.percent - percent).abs() < 0.005 + blur_percent
+          expect max((miss.area - area).abs(), (miss.target - target).abs()) < 0.05 + blur
+        }
+        else => panic("a miss is listed twice")
+      }
+    }
+  })
+}
+
+// The search keeps the start with the fewest misses. In the closest here, the two small cells are
+// 55% too large, and the other is 28% too small.
+test "the tolerance decides which cells are listed" with scenarios {
+  (percent, cells) = each((20, 3), (50, 2), (85, 0))
+  with_tool(() => {
+    (_, lines) = designed("1x20 2x10 -s 2 -t rectangle:60x10 --rounds 0 --tolerance {percent}")
+    expect listed_misses(lines).size == cells
+  })
+}
+
+test "the drawn cells meet a tight tolerance" with scenarios {
+  with_tool(() => {
+    (drawn, lines) = designed("3x60 6x30 -t rectangle:180x100 --rounds 4 --tolerance 0.01")
+    expect lines[0] == "9 cells, all within 0.01% of their areas"
+    for cell, polygon in drawn.cells {
+      expect (geometry.area(polygon) / (if cell < 3 { 4000.0 } else { 1000.0 }) - 1.0).abs() < 2e-4
+    }
+  })
+}
+
+test "the guides number the cells as the report does" with scenarios {
+  with_tool(() => {
+    (drawn, _) = designed("4x60 9x30 -s 3")
+    expect drawn.labels.size == 13
+    for (label, place) in drawn.labels { expect drawn.cells_at(place) == [cell_named(label)] }
+  })
+}
+
+// Rounding a square's corners takes (4 - pi) times the square of their radius from its area.
+test "the rounding is each corner's radius, in percent of the most that would fit" with scenarios {
+  (option, percent) =
+    each(("", 55.0), ("--rounding 0", 0.0), ("--rounding 20", 20.0), ("--rounding 90", 90.0))
+  with_tool(() => {
+    (drawn, _) = designed("1x10 -t rectangle:200x200 {option}")
+    for layer in drawn.cookies[0].layers {
+      bounds = Bounds.of(layer.samples())
+      size = bounds.high - bounds.low
+      radius = (max(size.x * size.y - layer.area(), 0.0) / (4.0 - pi)).sqrt()
+      expect (100.0 * radius / (size.x / 2.0) - percent).abs() < 2.0
+    }
+  })
+}
+
+test "cookies fill their cells, and are mostly iced" (job: Job, rounding: Rounding) with scenarios {
+  set_time_limit(120s)
+  with_tool(() => {
+    (drawn, _) = designed("{job.arguments(2)} --rounding {rounding}")
+    for at, cookie in drawn.cookies {
+      // Rounding may take 30%, and then the seam takes a little more.
+      expect cookie.layers[0].area() > 0.55 * geometry.area(drawn.cells[at])
+      expect cookie.layers[2].area() > 0.4 * cookie.layers[0].area()
+    }
   })
 }
