@@ -64,8 +64,11 @@ fn is_symmetric(polygons: [Polygon], batch: Batch) -> Bool {
   turn = direction(1, batch.symmetry)
   for cookie, polygon in polygons {
     image = polygons[batch.turned(cookie)]
-    if not polygon.all(p => geometry.distance_to_edge(image, p.rotate(turn)) <= 2.0 * slack) {
-      return false
+    for i, corner in polygon {
+      // The corners aren't enough, since a concave cell could join the same ones in another order.
+      for p in [corner, corner.mix(geometry.next_corner(polygon, i), 0.5)] {
+        if not (geometry.distance_to_edge(image, p.rotate(turn)) <= 2.0 * slack) { return false }
+      }
     }
   }
 

@@ -50,3 +50,13 @@ test "cells that don't turn into each other are refused" {
   expect on_square(halves, 2, 2) is not none
   expect on_square([[0, 1, 4, 3], [1, 2, 8, 6, 3, 4]], 2, 2) is none
 }
+
+// The wall between the halves curls around the center, through corners that do turn into each
+// other.
+test "cells whose corners are symmetric, but not their edges, are refused" {
+  grid = [(0, -5), (5, -5), (5, 5), (0, 5), (-5, 5), (-5, -5), (-1, -2), (2, -1), (1, 2), (-2, 1)]
+  points = grid.map(((x, y)) => geometry.point(F64(x), F64(y)) * (0.02).sqrt())
+  mesh = Mesh { points, cells: [[0, 1, 2, 3, 9, 8, 7, 6], [0, 6, 7, 8, 9, 3, 4, 5]] }
+  expect Tiling.checked(mesh, Tray.read("rectangle:2x2", 1), helpers.order("2x1", 1)) is not none
+  expect Tiling.checked(mesh, Tray.read("rectangle:2x2", 2), helpers.order("2x1", 2)) is none
+}
