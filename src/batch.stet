@@ -29,6 +29,9 @@ pub type Batch {
   pub readonly kinds: List<Kind>,
   pub readonly cookies: List<Size>,  // Each cookie's position in `kinds`.
 }
+  // The cookies of an orbit are all of one kind, and only the center's orbit is short.
+  claim has_whole_orbits(@cookies, @symmetry)
+  claim @cookies.size % @symmetry <= 1
 
 // `uneven_counts` means that dividing each count by the symmetry left more than one cookie over.
 pub type Problem = no_cookies | uneven_counts
@@ -48,11 +51,6 @@ pub fn Batch.new(kinds: [Kind], symmetry: Symmetry) -> Batch {
   claim if succeeds {
     every cookie in result.cookies { cookie < kinds.size }
   }
-
-  // The cookies of an orbit are all of one kind, and only the center's orbit is short.
-  claim if succeeds { has_whole_orbits(result.cookies, symmetry) }
-
-  claim if succeeds { result.cookies.size % symmetry <= 1 }
 
   if kinds.is_empty() { fail Problem.no_cookies }
 
@@ -101,6 +99,13 @@ pub fn Batch.is_center(self, orbit: Int) -> Bool { @orbit_size(orbit) < @symmetr
 
 // The cookie that takes this one's place when the tray is turned by one step.
 pub fn Batch.turned(self, cookie: Int) -> Int {
+  require 0 <= cookie < @cookies.size
+
+  // It's a cookie of the same size, and only one in the center is its own copy.
+  claim 0 <= result < @cookies.size and @cookies[result] == @cookies[cookie]
+  claim (result == cookie)
+    == (@symmetry == 1 or cookie >= @cookies.size - @cookies.size % @symmetry)
+
   orbit = cookie / @symmetry
   orbit * @symmetry + (cookie % @symmetry + 1) % @orbit_size(orbit)
 }
