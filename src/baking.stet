@@ -23,6 +23,7 @@ pub type Baked {
   pub readonly areas: List<F64>,
   pub readonly misses: List<Int>,
 }
+  claim identical(@areas, @tiling.polygons.map(polygon => geometry.area(polygon)))
 
 pub table Problem | message: Str {
   too_small       | "the smallest cookie is too small a part of the tray to draw"
@@ -34,17 +35,19 @@ spec fn fits(area: F64, target: F64, tolerance: F64) -> Bool {
   (area - target).abs() <= tolerance * target
 }
 
+// The misses are the cells that don't fit their targets, and no others.
+pub spec fn Baked.is_measured_against(self, targets: [F64], tolerance: F64) -> Bool {
+  identical(@targets, targets)
+    and targets.size == @areas.size
+    and every cookie in @misses { 0 <= cookie < @areas.size }
+    and every cookie, area in @areas {
+      @misses.has(cookie) == not fits(area, targets[cookie], tolerance)
+    }
+}
+
 fn measure(take tiling: Tiling, targets: [F64], tolerance: F64) -> Baked {
   require targets.size == tiling.polygons.size
-  claim identical(result.tiling, old tiling) and identical(result.targets, targets)
-  claim identical(result.areas, result.tiling.polygons.map(polygon => geometry.area(polygon)))
-
-  // The misses are the cells that don't fit their targets, and no others.
-  claim every cookie, area in result.areas {
-    result.misses.has(cookie) == not fits(area, result.targets[cookie], tolerance)
-  }
-
-  claim every cookie in result.misses { 0 <= cookie < result.areas.size }
+  claim identical(result.tiling, old tiling) and result.is_measured_against(targets, tolerance)
 
   areas = tiling.polygons.map(polygon => geometry.area(polygon))
   var misses = List<Int>()
@@ -73,17 +76,26 @@ fn keep_better(edit best: Baked?, take found: Baked) {
 pub fn bake(tray: Tray, batch: Batch, settings: Settings) -> Baked {
   require tray.symmetry == batch.symmetry
 
-  if batch.targets(tray.area()).any(target => target < least_area) { fail Problem.too_small }
+  // Whichever tiling is kept, it's judged by the cookies' shares and the tolerance that was asked
+  // for. The aims that the search uses along the way don't count.
+  claim if succeeds {
+    result.is_measured_against(batch.targets(tray.area()), settings.tolerance)
+  }
+
+  targets = batch.targets(tray.area())
+  if targets.any(target => target < least_area) { fail Problem.too_small }
 
   // With few cookies, one badly shaped cell stands out, and more starts are cheap.
   least_starts = min(max_starts, 400 / batch.orbit_count())
   var best: Baked? = none
   for start in 0..max_starts {
+    invariant if best is some(kept) { kept.is_measured_against(targets, settings.tolerance) }
+
     if start >= least_starts and best is some(found) and found.misses.is_empty() { break }
     var rng = random.stream(settings.seed, start)
     var layout = Layout.new(tray, batch, scatter.scatter(tray, batch, edit rng))
     layout.relax(settings.rounds)
-    finish(edit layout, settings, edit best)
+    finish(edit layout, targets, settings, edit best)
   }
 
   best else fail Problem.not_found
@@ -91,9 +103,13 @@ pub fn bake(tray: Tray, batch: Batch, settings: Settings) -> Baked {
 
 // Balances the areas, and offers each tiling that results to `best`. One pass is enough unless
 // scraps change hands.
-fn finish(edit layout: Layout, settings: Settings, edit best: Baked?) {
-  targets = layout.batch.targets(layout.tray.area())
+fn finish(edit layout: Layout, targets: [F64], settings: Settings, edit best: Baked?) {
+  proved require if best is some(kept) { kept.is_measured_against(targets, settings.tolerance) }
+  claim if best is some(kept) { kept.is_measured_against(targets, settings.tolerance) }
+
   for _ in 0..=settings.rounds {
+    invariant if best is some(kept) { kept.is_measured_against(targets, settings.tolerance) }
+
     layout.balance(settings.tolerance / 2.0, settings.rounds)
     mesh = stitch.stitch(layout) else return
     tiling = Tiling.checked(mesh, layout.tray, layout.batch) else return

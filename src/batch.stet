@@ -112,6 +112,8 @@ pub fn Batch.turned(self, cookie: Int) -> Int {
 
 // Shares out an area among the cookies, in proportion to the areas of their disks.
 pub fn Batch.targets(self, total_area: F64) -> List<F64> {
+  claim result.size == @cookies.size
+
   // Dividing by the widest first keeps the squares from overflowing.
   var widest = 0.0
   for kind in @kinds { widest = max(widest, kind.diameter) }

@@ -18,6 +18,10 @@ pub data Border { a: Size, b: Size, length: F64 }
 pub fn Tiling.checked(mesh: Mesh, tray: Tray, batch: Batch) -> Tiling? {
   claim if result is some(tiling) { tiling.polygons.size == batch.cookies.size }
   claim if result is some(tiling) {
+    identical(tiling.polygons, mesh.cells.map(corners => mesh.polygon(corners)))
+  }
+
+  claim if result is some(tiling) {
     covers(mesh, tray.outline) and is_symmetric(tiling.polygons, batch)
   }
 
