@@ -6,25 +6,33 @@ import ./toppings { Choice }
 import ./tray { Tray }
 
 pub fn areas(baked: Baked, tray: Tray, batch: Batch, tolerance_percent: F64) -> List<Text> {
-  cells = baked.areas.size.with_noun("cell", "cells")
-  if baked.misses.is_empty() {
-    return ["{cells}, all within {tolerance_percent}% of their areas"]
+  // After the heading there's a line for each miss, and nothing else.
+  claim result.size == 1 + baked.misses.size
+  claim every i, cookie in baked.misses {
+    result[1 + i] == miss_line(cookie, baked, tray, batch, tolerance_percent)
   }
 
-  var lines: List<Text> = [
-    "{cells}, with {baked.misses.size} over {tolerance_percent}% from their areas:",
-  ]
+  cells = baked.areas.size.with_noun("cell", "cells")
+  heading: Text = if baked.misses.is_empty() {
+    "{cells}, all within {tolerance_percent}% of their areas"
+  } else {
+    "{cells}, with {baked.misses.size} over {tolerance_percent}% from their areas:"
+  }
+
+  var lines: List<Text> = [heading]
   for cookie in baked.misses {
-    area = tray.square_mm(baked.areas[cookie])
-    target = tray.square_mm(baked.targets[cookie])
-    error = 100.0 * (baked.areas[cookie] / baked.targets[cookie] - 1.0)
-    how_far = "{error.abs().to_fixed(places(tolerance_percent))}% too {if error > 0.0 { "large" } else { "small" }}"
-    lines.push(
-      "  cell {cookie + 1} (size {batch.kind(cookie).diameter}) is {how_far}: {area.to_fixed(1)} mm², not {target.to_fixed(1)}"
-    )
+    lines.push(miss_line(cookie, baked, tray, batch, tolerance_percent))
   }
 
   lines
+}
+
+fn miss_line(cookie: Int, baked: Baked, tray: Tray, batch: Batch, tolerance_percent: F64) -> Text {
+  area = tray.square_mm(baked.areas[cookie])
+  target = tray.square_mm(baked.targets[cookie])
+  error = 100.0 * (baked.areas[cookie] / baked.targets[cookie] - 1.0)
+  how_far = "{error.abs().to_fixed(places(tolerance_percent))}% too {if error > 0.0 { "large" } else { "small" }}"
+  "  cell {cookie + 1} (size {batch.kind(cookie).diameter}) is {how_far}: {area.to_fixed(1)} mm², not {target.to_fixed(1)}"
 }
 
 // Enough decimal places that a miss of a tight tolerance isn't printed as 0.
@@ -33,6 +41,12 @@ fn places(tolerance_percent: F64) -> Int {
 }
 
 pub fn matches(choice: Choice, borders: [Border], tray: Tray) -> List<Text> {
+  // After the heading there's a line for each match, and nothing else.
+  claim result.size == 1 + choice.matches.size
+  claim every i, pair in choice.matches {
+    result[1 + i] == match_line(pair, choice, lengths_mm(borders, tray))
+  }
+
   if choice.matches.is_empty() { return ["no neighbors have the same topping"] }
 
   pairs = choice.matches.size.with_noun("pair of neighbors has", "pairs of neighbors have")
@@ -43,14 +57,20 @@ pub fn matches(choice: Choice, borders: [Border], tray: Tray) -> List<Text> {
   }
 
   var lines: List<Text> = ["{pairs} the same topping, {verdict}:"]
-
-  // Four cells that seem to meet at a corner may have a hairline edge there, so give its length.
-  lengths = Map.of(borders, border => ((border.a, border.b), border.length * tray.radius_mm))
-  for (a, b) in choice.matches {
-    length = lengths.get((a, b)) else panic("a match is on a border")
-    shown = if length < 0.01 { "under 0.01" } else { length.to_fixed(2) }
-    lines.push("  cells {a + 1} and {b + 1} are both {choice.toppings[a].name}, along {shown} mm")
-  }
-
+  lengths = lengths_mm(borders, tray)
+  for pair in choice.matches { lines.push(match_line(pair, choice, lengths)) }
   lines
+}
+
+fn lengths_mm(borders: [Border], tray: Tray) -> Map<(Size, Size), F64> {
+  Map.of(borders, border => ((border.a, border.b), border.length * tray.radius_mm))
+}
+
+// Four cells that seem to meet at a corner may have a hairline edge there, so this gives its
+// length.
+fn match_line(pair: (Size, Size), choice: Choice, lengths: Map<(Size, Size), F64>) -> Text {
+  (a, b) = pair
+  length = lengths.get(pair) else panic("a match is on a border")
+  shown = if length < 0.01 { "under 0.01" } else { length.to_fixed(2) }
+  "  cells {a + 1} and {b + 1} are both {choice.toppings[a].name}, along {shown} mm"
 }
