@@ -75,6 +75,7 @@ fn keep_better(edit best: Baked?, take found: Baked) {
 
 pub fn bake(tray: Tray, batch: Batch, settings: Settings) -> Baked {
   require tray.symmetry == batch.symmetry
+  claim if succeeds { result.tiling.polygons.size == batch.cookies.size }
 
   // Whichever tiling is kept, it's judged by the cookies' shares and the tolerance that was asked
   // for. The aims that the search uses along the way don't count.

@@ -1,11 +1,11 @@
 // The command: it reads the order, saves or prints the picture, and reports on standard error.
 import cli
 import io
-import ./baking
+import ./baking { Baked }
 import ./batch { Batch, Kind }
 import ./picture
 import ./report
-import ./toppings { Menu }
+import ./toppings { Choice, Menu }
 import ./tray { Symmetry, Tray }
 
 type Rounding = Int where 0 <= it <= 90
@@ -41,9 +41,36 @@ Options is cli.Cli {
 // An order that can't be filled as it stands.
 data Refusal { exit_code: u8, message: Text }
 
-data Output { svg: Text, report: List<Text> }
+// All that's worked out before anything is drawn or reported.
+data Design { tray: Tray, batch: Batch, baked: Baked, choice: Choice }
 
-fn design(options: Options) -> Output {
+fn design(options: Options) -> Design {
+  // There's a cell and a topping for each cookie that was ordered, and no others.
+  claim if succeeds {
+    identical(result.batch.kinds, options.kinds)
+      and result.batch.symmetry == options.symmetry
+      and result.baked.tiling.polygons.size == result.batch.cookies.size
+      and result.choice.toppings.size == result.batch.cookies.size
+  }
+
+  claim if succeeds {
+    every at, kind in options.kinds {
+      result.batch.cookies.count(cookie => cookie == at) == kind.count
+    }
+  }
+
+  // The misses are judged by the tolerance that was asked for.
+  claim if succeeds {
+    result.baked.is_measured_against(
+      result.batch.targets(result.tray.area()),
+      options.tolerance / 100.0,
+    )
+  }
+
+  // The toppings are from the designer's list, and the matches are those of these very cells.
+  claim if succeeds { result.choice.is_from(options.toppings) }
+  claim if succeeds { result.choice.lists_matches_on(result.baked.tiling.borders) }
+
   tray = Tray.read(options.tray, options.symmetry) catch problem {
     fail Refusal { exit_code: 2, message: "--tray: {problem.message}" }
   }
@@ -68,30 +95,38 @@ fn design(options: Options) -> Output {
   }
 
   choice = toppings.choose(options.toppings, batch, baked.tiling.borders, options.seed)
+  Design { tray, batch, baked, choice }
+}
+
+fn Design.svg(self, options: Options) -> Text {
   style = picture.Style {
     roundness: F64(options.rounding) / 100.0,
     rings: options.rings,
     has_guides: options.guides,
   }
 
-  Output {
-    svg: picture.draw(tray, baked.tiling, choice.toppings, style),
-    report: report.areas(baked, tray, batch, options.tolerance)
-      + report.matches(choice, baked.tiling.borders, tray),
-  }
+  picture.draw(@tray, @baked.tiling, @choice.toppings, style)
+}
+
+fn Design.report(self, options: Options) -> List<Text> {
+  claim result.size == 2 + @baked.misses.size + @choice.matches.size
+
+  report.areas(@baked, @tray, @batch, options.tolerance)
+    + report.matches(@choice, @baked.tiling.borders, @tray)
 }
 
 fn main() -> u8 {
   options = cli.read<Options>("cookies") catch e { return cli.report(e) }
-  output = design(options) catch refusal {
+  found = design(options) catch refusal {
     io.print_error("cookies: {refusal.message}")
     return refusal.exit_code
   }
 
-  io.save_or_print(options.out?.path(), add => add(output.svg)) catch e {
+  (svg, lines) = (found.svg(options), found.report(options))
+  io.save_or_print(options.out?.path(), add => add(svg)) catch e {
     return io.report(3, "cookies: the picture wasn't written: {e}")
   }
 
-  io.print_error(output.report.join("\n"))
+  io.print_error(lines.join("\n"))
   0
 }

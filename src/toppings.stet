@@ -36,23 +36,26 @@ pub type Choice {
   pub readonly is_fewest: Bool,  // Whether every choice with fewer matches was ruled out.
 }
 
+pub spec fn Choice.is_from(self, menu: Menu) -> Bool {
+  every topping in @toppings { menu.toppings.has(topping) }
+}
+
+// Neighbors with the same topping are listed, and nothing else is.
+pub spec fn Choice.lists_matches_on(self, borders: [Border]) -> Bool {
+  every border in borders {
+    border.a < border.b < @toppings.size
+      and (@toppings[border.a] != @toppings[border.b] or @matches.has((border.a, border.b)))
+  }
+    and every (a, b) in @matches {
+      borders.any(border => border.a == a and border.b == b) and @toppings[a] == @toppings[b]
+    }
+}
+
 pub fn choose(menu: Menu, batch: Batch, borders: [Border], seed: Int) -> Choice {
   require borders.all(border => border.a < border.b < batch.cookies.size)
 
-  // Each cookie gets a topping from the menu.
-  claim result.toppings.size == batch.cookies.size
-  claim every topping in result.toppings { menu.toppings.has(topping) }
-
-  // Neighbors with the same topping are listed, and nothing else is.
-  claim every border in borders {
-    result.toppings[border.a] != result.toppings[border.b]
-      or result.matches.has((border.a, border.b))
-  }
-
-  claim every (a, b) in result.matches {
-    borders.any(border => border.a == a and border.b == b)
-      and result.toppings[a] == result.toppings[b]
-  }
+  claim result.toppings.size == batch.cookies.size and result.is_from(menu)
+  claim result.lists_matches_on(borders)
 
   pairs = borders.map(border => (border.a, border.b))
   (colors, is_fewest) = search(batch, pairs, menu.toppings.size, seed)
