@@ -31,6 +31,16 @@ test "a gap is refused" {
   expect on_square([[0, 1, 3], [1, 2, 5], [5, 8, 7], [3, 7, 6]], 4) is none
 }
 
+test "a gap at the rim is refused, whether it's a notch or a missing corner" {
+  expect on_square([[0, 4, 2, 8, 6]], 1) is none
+  expect on_square([[3, 1, 2, 8, 6]], 1) is none
+  expect on_square([[1, 2, 8, 6, 3]], 1) is none
+}
+
+test "a cell whose two pieces only touch at a corner is refused" {
+  expect on_square([[0, 1, 4, 5, 8, 7, 4, 3], [1, 2, 5, 4], [3, 4, 7, 6]], 3) is none
+}
+
 test "an overlap is refused" {
   expect on_square(quarters() + [[1, 5, 7, 3]], 5) is none
   expect on_square(quarters() + quarters(), 8) is none
