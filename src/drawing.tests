@@ -4,7 +4,7 @@ import math { tau }
 import ./geometry { Bounds, Point, Polygon, point }
 
 // A path, with its arcs cut into short lines.
-pub data Layer { loops: List<Polygon>, fill: Text, stroke_width: F64, is_ring: Bool }
+pub data Layer { loops: List<Polygon>, fill: Text, stroke: Text, stroke_width: F64, is_ring: Bool }
 
 // A piece of garnish, and the circle that it fits in.
 pub data Piece { shape: Text, center: Point, radius: F64 }
@@ -23,6 +23,7 @@ pub data Drawing {
 
 pub fn Drawing.read(svg: Str) -> Drawing {
   lines = svg.lines()
+  expect attribute(lines[0], "xmlns") == "http://www.w3.org/2000/svg" and lines.last() == "</svg>"
   [left, top, width, height] = numbers(attribute(lines[0], "viewBox")) else panic("not a viewBox")
   unit = millimeters(attribute(lines[0], "width")) / width
   expect (millimeters(attribute(lines[0], "height")) / height / unit - 1.0).abs() < 1e-3
@@ -35,6 +36,7 @@ pub fn Drawing.read(svg: Str) -> Drawing {
       expect attribute(line, "id") == "cookie-{drawing.cookies.size + 1}"
       drawing.cookies.push(read_cookie(lines[at..], unit))
     } else if line.starts_with(`<path id="tray"`) {
+      expect drawing.cookies.is_empty()  // The tray would hide any that were painted before it.
       drawing.tray = read_polygon(line, unit)
     } else if line.starts_with(`<path id="cell-`) {
       expect attribute(line, "id") == "cell-{drawing.cells.size + 1}"
@@ -46,6 +48,8 @@ pub fn Drawing.read(svg: Str) -> Drawing {
     }
   }
 
+  shapes = Set.of(drawing.cookies.flat_map(cookie => cookie.garnish.map(piece => piece.shape)))
+  expect shapes.all(shape => svg.contains(" id=\"{shape.trim_prefix("#")}\""))
   drawing
 }
 
@@ -122,6 +126,7 @@ fn read_layer(tag: Str, unit: F64) -> Layer {
   Layer {
     loops: read_path(attribute(tag, "d")).map(corners => corners.map(p => p * unit)),
     fill: attribute(tag, "fill"),
+    stroke: attribute(tag, "stroke"),
     stroke_width: if width == "" { 0.0 } else { number(width) * unit },
     is_ring: attribute(tag, "class") == "ring",
   }

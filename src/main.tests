@@ -276,7 +276,29 @@ test "each cookie has the icing and garnish of its topping" with scenarios {
       look = Look.from_name(cookie.topping) else panic("not a topping")
       expect cookie.icing() == look.icing and cookie.garnish.size > 0
       expect cookie.garnish.all(piece => piece.shape.ends_with(look.garnish))
+
+      // The rings and the garnish can be seen.
+      rings = cookie.layers.filter(layer => layer.is_ring)
+      expect rings.all(ring => ring.stroke != look.icing and ring.stroke_width > 0.3)
+      expect cookie.garnish.all(piece => piece.radius > 1.5)
     }
+  })
+}
+
+test "turned copies of a cookie are garnished alike" with scenarios {
+  with_tool(() => {
+    (drawn, _) = designed("3x60 9x30 -s 3")
+    pieces = drawn.cookies.flat_map(cookie => cookie.garnish)
+    for piece in pieces {
+      turned = piece.center.rotate(direction(1, 3))
+      expect pieces.any(other => distance(other.center, turned) < 2.0 * drawn.grain)
+    }
+  })
+}
+
+test "another seed moves the cells, and not just the toppings" with scenarios {
+  with_tool(() => {
+    expect designed("4x60 9x30 -s 3").0.cells != designed("4x60 9x30 -s 3 --seed 2").0.cells
   })
 }
 
@@ -444,6 +466,13 @@ test "the tolerance decides which cells are listed" with scenarios {
   with_tool(() => {
     (_, lines) = designed("1x20 2x10 -s 2 -t rectangle:60x10 --rounds 0 --tolerance {percent}")
     expect listed_misses(lines).size == cells
+  })
+}
+
+test "a miss is printed more finely than a tight tolerance" with scenarios {
+  with_tool(() => {
+    (_, lines) = designed("1x20 2x10 -s 2 -t rectangle:60x10 --rounds 0 --tolerance 0.001")
+    expect lines[1].cut('%').0.cut('.').1?.size == 5
   })
 }
 

@@ -65,6 +65,11 @@ test "a contour stays in one piece, with both lobes, as long as its margin leave
   expect bends.any(bend => bend.arrive.x < 600.0) and bends.any(bend => bend.arrive.x > 800.0)
 }
 
+test "the neck of a small nook doesn't cost a cookie its rounding" {
+  nook = shape([(0, 0), (66, 0), (66, 4), (62, 4), (62, 1), (60, 1), (60, 60), (0, 60)])
+  expect 9.8 < Cookie.new(nook, 0.5).contour(10.0).radius < 10.1
+}
+
 test "rounding never splits a contour" (seed: u32, corners: Corners) {
   var rng = random.new(seed)
   cell = helpers.jagged(corners, edit rng)
