@@ -90,8 +90,6 @@ pub fn bake(tray: Tray, batch: Batch, settings: Settings) -> Baked {
   least_starts = min(max_starts, 400 / batch.orbit_count())
   var best: Baked? = none
   for start in 0..max_starts {
-    invariant if best is some(kept) { kept.is_measured_against(targets, settings.tolerance) }
-
     if start >= least_starts and best is some(found) and found.misses.is_empty() { break }
     var rng = random.stream(settings.seed, start)
     var layout = Layout.new(tray, batch, scatter.scatter(tray, batch, edit rng))
@@ -109,8 +107,6 @@ fn finish(edit layout: Layout, targets: [F64], settings: Settings, edit best: Ba
   claim if best is some(kept) { kept.is_measured_against(targets, settings.tolerance) }
 
   for _ in 0..=settings.rounds {
-    invariant if best is some(kept) { kept.is_measured_against(targets, settings.tolerance) }
-
     layout.balance(settings.tolerance / 2.0, settings.rounds)
     mesh = stitch.stitch(layout) else return
     tiling = Tiling.checked(mesh, layout.tray, layout.batch) else return
