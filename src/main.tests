@@ -469,6 +469,15 @@ test "the tolerance decides which cells are listed" with scenarios {
   })
 }
 
+// No start fits this letter H. One gets within 1.4%, and a rounder one is 42% off.
+test "a rounder arrangement isn't kept over one that's closer to the areas" with scenarios {
+  letter_h = "outline:0,0 1,0 1,2 3,2 3,0 4,0 4,5 3,5 3,3 1,3 1,5 0,5"
+  with_tool(() => {
+    (_, lines) = designed("3x40 -t '{letter_h}'")
+    expect listed_misses(lines).all(miss => miss.percent.abs() < 1.5)
+  })
+}
+
 test "a miss is printed more finely than a tight tolerance" with scenarios {
   with_tool(() => {
     (_, lines) = designed("1x20 2x10 -s 2 -t rectangle:60x10 --rounds 0 --tolerance 0.001")
