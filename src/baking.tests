@@ -45,6 +45,30 @@ test "the misses are the cells that are over 1% from their share" (job: Job, is_
   }
 }
 
+// How many cells are over 1% from their shares, and how far off the worst of those is.
+fn shortfall(tiling: Tiling, targets: [F64]) -> (Int, F64) {
+  var count = 0, worst = 0.0
+  for cookie, polygon in tiling.polygons {
+    error = (geometry.area(polygon) / targets[cookie] - 1.0).abs()
+    if error > 0.01 { (count, worst) = (count + 1, max(worst, error)) }
+  }
+
+  (count, worst)
+}
+
+test "no tiling that's passed over has fewer misses, or as many that are closer" (job: Job) {
+  set_time_limit(120s)
+  targets = job.batch().targets(job.tray().area())
+  tilings = List.filled_by(4, i => Job { ..job, seed: job.seed +% u16(i) }.bake(0).tiling)
+  var best: Baked? = none
+  for tiling in tilings { keep_better(edit best, measure(tiling, targets, 0.01)) }
+
+  kept = best else panic("nothing was kept")
+  for tiling in tilings {
+    expect shortfall(kept.tiling, targets) <= shortfall(tiling, targets)
+  }
+}
+
 test "every shape is filled with no misses" {
   set_time_limit(120s)
   job = Job {
