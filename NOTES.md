@@ -8,6 +8,9 @@
   was to add or drop cookies, or to bend the symmetry, without being asked.
 - **Are toppings part of the symmetry?** Only where they can be. A cookie may touch its own turned
   copy, and then keeping neighbors different comes first.
+- **Is one bad miss better than several slight ones?** It's taken to be: the search keeps the
+  arrangement with the fewest misses, then the one whose worst miss is least, then the roundest. So
+  `--tolerance` can change which you get. The other choice is to judge by the worst miss first.
 
 ## Rules that must always hold
 1. Before rounding, the cells cover the whole tray, and no two overlap.

@@ -58,14 +58,20 @@ fn measure(take tiling: Tiling, targets: [F64], tolerance: F64) -> Baked {
   Baked { tiling, targets, areas, misses }
 }
 
-// Lower is better. Misses count most, and then how far the cells are from round.
-fn Baked.faults(self) -> (Int, F64) {
+// Lower is better. The number of misses counts most, then the worst of them, and only then how far
+// the cells are from round.
+fn Baked.faults(self) -> (Int, F64, F64) {
+  var worst = 0.0
+  for cookie in @misses {
+    worst = max(worst, (@areas[cookie] / @targets[cookie] - 1.0).abs())
+  }
+
   var stretch = 0.0
   for cookie, polygon in @tiling.polygons {
     stretch += (geometry.perimeter(polygon).powi(2) / @areas[cookie]).powi(4)
   }
 
-  (@misses.size, stretch)
+  (@misses.size, worst, stretch)
 }
 
 fn keep_better(edit best: Baked?, take found: Baked) {

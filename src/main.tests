@@ -51,9 +51,9 @@ test "cells that miss their areas are listed" with scenarios {
     expect result.exit_code == 0
     expect result.stderr.lines()[..4] == [
       "3 cells, with 3 over 1% from their areas:",
-      "  cell 1 (size 10) is 84.89% too large: 184.9 mm², not 100.0",
-      "  cell 2 (size 10) is 84.89% too large: 184.9 mm², not 100.0",
-      "  cell 3 (size 20) is 42.45% too small: 230.2 mm², not 400.0",
+      "  cell 1 (size 10) is 53.94% too large: 153.9 mm², not 100.0",
+      "  cell 2 (size 10) is 53.94% too large: 153.9 mm², not 100.0",
+      "  cell 3 (size 20) is 26.97% too small: 292.1 mm², not 400.0",
     ]
   })
 }
@@ -460,7 +460,7 @@ test "the report lists just the drawn cells that are beyond the tolerance" (
 }
 
 // The search keeps the start with the fewest misses. In the closest here, the two small cells are
-// 55% too large, and the other is 28% too small.
+// 54% too large, and the other is 27% too small.
 test "the tolerance decides which cells are listed" with scenarios {
   (percent, cells) = each((20, 3), (50, 2), (85, 0))
   with_tool(() => {
