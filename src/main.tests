@@ -503,6 +503,13 @@ test "the guides number the cells as the report does" with scenarios {
   })
 }
 
+test "a cell that bends around a notch has its number inside it" with scenarios {
+  with_tool(() => {
+    (drawn, _) = designed("1x59 1x12 -t 'outline:0,0 7,0 7,6 4,6 4,2 3,2 3,6 0,6' --seed 49")
+    for (label, place) in drawn.labels { expect drawn.cells_at(place) == [cell_named(label)] }
+  })
+}
+
 // Rounding a square's corners takes (4 - pi) times the square of their radius from its area.
 test "the rounding is each corner's radius, in percent of the most that would fit" with scenarios {
   (option, percent) =
