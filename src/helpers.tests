@@ -21,6 +21,18 @@ pub fn jagged(corners: Corners, edit rng: random.Rng) -> Polygon {
   polygon
 }
 
+// A tray of bars that hang side by side, so a few cookies on it have long, bent cells.
+pub fn icicles(seed: Int) -> Text {
+  var rng = random.new(seed), outline = "outline:0,0", x = 0
+  for _ in 0..3 + rng.below(5) {
+    (width, length) = (5 + 5 * rng.below(6), 10 + 10 * rng.below(12))
+    outline.add(" {x},{length} {x + width},{length}")
+    x += width
+  }
+
+  outline + " {x},0"
+}
+
 pub table Shape | description: Str                          | symmetry: Symmetry {
   disk          | "circle:300"                              | 5
   oval          | "oval:300x120"                            | 2

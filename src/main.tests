@@ -4,7 +4,7 @@ import random
 import server/scenarios { CommandResult, check_all_or_nothing, read_file, run_command }
 import ./drawing { Drawing, holds_disk, number }
 import ./geometry { Bounds, direction, distance, point }
-import ./helpers { Job }
+import ./helpers { Job, Orbits }
 
 fn with_tool(scene: fn()) {
   scenarios.run(main, autostart: false, files: [("old.svg", "an older picture")], scene)
@@ -507,6 +507,19 @@ test "a cell that bends around a notch has its number inside it" with scenarios 
   with_tool(() => {
     (drawn, _) = designed("1x59 1x12 -t 'outline:0,0 7,0 7,6 4,6 4,2 3,2 3,6 0,6' --seed 49")
     for (label, place) in drawn.labels { expect drawn.cells_at(place) == [cell_named(label)] }
+  })
+}
+
+test "each cell's number is well inside it, whatever its shape" (count: Orbits, seed: u16)
+    with scenarios {
+  set_time_limit(120s)
+  with_tool(() => {
+    (drawn, _) = designed("{count}x40 -t '{helpers.icicles(seed)}' --rounds 2")
+    expect drawn.labels.size == count
+    for (label, place) in drawn.labels {
+      cell = drawn.cells[cell_named(label)]
+      expect holds_disk(cell, place, 0.4 * geometry.area(cell) / geometry.perimeter(cell))
+    }
   })
 }
 
