@@ -2,7 +2,7 @@
 import markup
 import parallel
 import ./garnish
-import ./geometry { Bounds }
+import ./geometry { Bounds, Point }
 import ./icing
 import ./rounding { Cookie, Roundness }
 import ./svg { length, pair, polygon_path }
@@ -17,8 +17,9 @@ pub data Style { roundness: Roundness, rings: Size, has_guides: Bool }
 
 pub fn draw(tray: Tray, tiling: Tiling, toppings: [Topping], style: Style) -> Text {
   usual_width = (tray.area() / F64(toppings.size)).sqrt()
-  cookies = parallel.filled_by(toppings.size, i => {
-    cookie = Cookie.new(tiling.polygons[i], style.roundness)
+  cookies = parallel.filled_by(toppings.size, i => Cookie.new(tiling.polygons[i], style.roundness))
+  groups = parallel.filled_by(cookies.size, i => {
+    cookie = cookies[i]
     var layers = icing.draw(cookie, toppings[i], style.rings, 0.02 * usual_width)
 
     // A large cookie gets more pieces of garnish, and only somewhat larger ones.
@@ -32,14 +33,14 @@ pub fn draw(tray: Tray, tiling: Tiling, toppings: [Topping], style: Style) -> Te
     group(i, toppings[i], layers)
   })
 
-  guides: Html = if style.has_guides { draw_guides(tiling) } else { "" }
+  guides: Html = if style.has_guides { draw_guides(cookies) } else { "" }
 
   page = Bounds.of(tray.outline).grown(2.0 * lip)
   size = page.high - page.low
   size_mm = size * tray.radius_mm
   document: Html = """
     <svg xmlns="http://www.w3.org/2000/svg" width="{size_mm.x.to_fixed(3)}mm" height="{size_mm.y.to_fixed(3)}mm" viewBox="{pair(page.low)} {pair(size)}" stroke-linejoin="round" stroke-linecap="round">
-    {garnish.shapes}{draw_tray(tray)}{cookies}{guides}</svg>
+    {garnish.shapes}{draw_tray(tray)}{groups}{guides}</svg>
 
     """
   document.xml()
@@ -63,14 +64,14 @@ fn draw_tray(tray: Tray) -> Html {
 }
 
 // The cells as they were before rounding, with the numbers that the report uses.
-fn draw_guides(tiling: Tiling) -> Html {
+fn draw_guides(cookies: [Cookie]) -> Html {
   var guides = List<Html>()
-  for cookie, polygon in tiling.polygons {
-    width = geometry.area(polygon).sqrt()
-    middle = geometry.centroid(polygon)
+  for i, cookie in cookies {
+    width = geometry.area(cookie.cell).sqrt()
+    middle = label_place(cookie)
     guides.push("""
-      <path id="cell-{cookie + 1}" d="{polygon_path(polygon)}" fill="none" stroke="#00b4ff" stroke-width="{length(width / 60.0)}"/>
-      <text x="{length(middle.x)}" y="{length(middle.y)}" font-size="{length(width / 3.0)}" stroke="#fff" stroke-width="{length(width / 16.0)}">{cookie + 1}</text>
+      <path id="cell-{i + 1}" d="{polygon_path(cookie.cell)}" fill="none" stroke="#00b4ff" stroke-width="{length(width / 60.0)}"/>
+      <text x="{length(middle.x)}" y="{length(middle.y)}" font-size="{length(width / 3.0)}" stroke="#fff" stroke-width="{length(width / 16.0)}">{i + 1}</text>
 
       """)
   }
@@ -80,4 +81,11 @@ fn draw_guides(tiling: Tiling) -> Html {
     {guides}</g>
 
     """
+}
+
+// The center of mass of a bent cell may be near its edge, or off it altogether.
+fn label_place(cookie: Cookie) -> Point {
+  center = geometry.centroid(cookie.cell)
+  is_deep = geometry.distance_to_edge(cookie.cell, center) > cookie.depth / 2.0
+  if is_deep and geometry.contains(cookie.cell, center) { center } else { cookie.deep_point() }
 }

@@ -44,6 +44,12 @@ fn keeps_its_shape(cell: [Point], radius: F64) -> Bool {
   swept >= 0.7 * geometry.area(cell)
 }
 
+// A point that's at least 90% of the cell's depth from its edge.
+pub fn Cookie.deep_point(self) -> Point {
+  [sides, ..] = inset.inset(@cell, 0.9 * @depth) else panic("a cell is as deep as its depth")
+  sides[0].from
+}
+
 // The contour that's `margin` inside the cell. The margin narrows the necks, so the disk may have
 // to shrink further to get through them.
 pub fn Cookie.contour(self, margin: F64) -> Contour {
