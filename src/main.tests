@@ -285,6 +285,15 @@ test "each cookie has the icing and garnish of its topping" with scenarios {
   })
 }
 
+// Cell 2 is a sliver along the rim, which bends around the notch between two petals.
+test "a thin, bent cookie has its garnish" with scenarios {
+  with_tool(() => {
+    (drawn, _) = designed("1x56 1x21 2x140 -t flower:12:300 --seed 91")
+    expect drawn.cookies.all(cookie => cookie.garnish.size > 0)
+    expect_cookies_in_their_cells(drawn, 2)
+  })
+}
+
 test "turned copies of a cookie are garnished alike" with scenarios {
   with_tool(() => {
     (drawn, _) = designed("3x60 9x30 -s 3")
