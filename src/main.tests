@@ -196,6 +196,7 @@ fn expect_cookies_in_their_cells(drawn: Drawing, rings: Size) {
       beneath = copy layer.loops
     }
 
+    expect cookie.garnish.size > 0
     for piece in cookie.garnish {
       expect beneath.any(polygon => holds_disk(polygon, piece.center, piece.radius))
     }
@@ -212,6 +213,24 @@ test "each cookie is drawn inside its own cell, with its rings and garnish" (
   set_time_limit(120s)
   with_tool(() => {
     (drawn, _) = designed("{job.arguments(2)} --rounding {rounding} --rings {rings}")
+    expect_cookies_in_their_cells(drawn, rings)
+  })
+}
+
+type Length = Int where 3 <= it <= 200
+
+test "long, thin cookies have all their layers, and garnish" (
+  count: Orbits,
+  length: Length,
+  is_bent: Bool,
+  rounding: Rounding,
+  rings: Rings,
+) with scenarios {
+  set_time_limit(120s)
+  letter_l = "outline:0,0 {length},0 {length},1 1,1 1,{length} 0,{length}"
+  tray = if is_bent { letter_l } else { "rectangle:{length}x1" }
+  with_tool(() => {
+    (drawn, _) = designed("{count}x40 -t '{tray}' --rounds 2 --rounding {rounding} --rings {rings}")
     expect_cookies_in_their_cells(drawn, rings)
   })
 }
@@ -289,7 +308,6 @@ test "each cookie has the icing and garnish of its topping" with scenarios {
 test "a thin, bent cookie has its garnish" with scenarios {
   with_tool(() => {
     (drawn, _) = designed("1x56 1x21 2x140 -t flower:12:300 --seed 91")
-    expect drawn.cookies.all(cookie => cookie.garnish.size > 0)
     expect_cookies_in_their_cells(drawn, 2)
   })
 }
