@@ -2,7 +2,8 @@
 import markup
 import math { tau }
 import random
-import ./geometry { Point, direction, distance }
+import ./geometry { Point, Polygon, direction, distance }
+import ./rounding { Cookie }
 import ./svg
 import ./toppings { Topping }
 
@@ -59,17 +60,38 @@ fn places(patch: [Point], radius: F64, facing: Point, edit rng: random.Rng) -> L
   found
 }
 
-pub fn draw(topping: Topping, patch: [Point], radius: F64, facing: Point, seed: Int) -> Html {
-  var pieces = List<Html>(), rng = random.new(seed)
-  for piece, p in places(patch, radius, facing, edit rng) {
-    degrees = (facing.y.atan2(facing.x) / tau + rng.float()) * 360.0
-    pieces.push("""
-      <use href="#{shape_name(topping, piece)}" transform="translate({svg.pair(p)}) rotate({degrees.to_fixed(0)}) scale({svg.hundredth(radius)})"/>
+// Strews pieces over the patches of the cookie that are free.
+pub fn draw(
+  cookie: Cookie,
+  topping: Topping,
+  patches: [Polygon],
+  radius: F64,
+  facing: Point,
+  seed: Int,
+) -> Html {
+  var pieces = List<Html>()
+  for patch in patches {
+    var rng = random.new(seed)
+    for piece, p in places(patch, radius, facing, edit rng) {
+      pieces.push(draw_piece(shape_name(topping, piece), p, radius, facing, rng.float()))
+    }
+  }
 
-      """)
+  // Every try may miss a long, thin patch, but there's always room where the cookie is deepest.
+  if pieces.is_empty() {
+    return draw_piece(shape_name(topping, 0), cookie.deep_point(), radius, facing, 0.0)
   }
 
   Html.join(pieces)
+}
+
+// `twist` is the part of a full turn by which the piece is turned from `facing`.
+fn draw_piece(shape: Literal, p: Point, radius: F64, facing: Point, twist: F64) -> Html {
+  degrees = (facing.y.atan2(facing.x) / tau + twist) * 360.0
+  """
+    <use href="#{shape}" transform="translate({svg.pair(p)}) rotate({degrees.to_fixed(0)}) scale({svg.hundredth(radius)})"/>
+
+    """
 }
 
 test "pieces stay on the patch, and turn with it" (seed: u32) {

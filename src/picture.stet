@@ -26,9 +26,8 @@ pub fn draw(tray: Tray, tiling: Tiling, toppings: [Topping], style: Style) -> Te
     radius =
       (0.1 * (usual_width * cookie.depth).sqrt()).clamp(0.08 * cookie.depth, 0.3 * cookie.depth)
     facing = geometry.direction(i % tray.symmetry, tray.symmetry)
-    for patch in icing.free_patches(cookie, style.rings) {
-      layers.add(garnish.draw(toppings[i], patch, radius, facing, i / tray.symmetry))
-    }
+    patches = icing.free_patches(cookie, style.rings)
+    layers.add(garnish.draw(cookie, toppings[i], patches, radius, facing, i / tray.symmetry))
 
     group(i, toppings[i], layers)
   })

@@ -44,9 +44,9 @@ fn keeps_its_shape(cell: [Point], radius: F64) -> Bool {
   swept >= 0.7 * geometry.area(cell)
 }
 
-// A point that's at least 90% of the cell's depth from its edge.
+// A point that's about as far from the cell's edge as any, and so in the thick of every ring.
 pub fn Cookie.deep_point(self) -> Point {
-  [sides, ..] = inset.inset(@cell, 0.9 * @depth) else panic("a cell is as deep as its depth")
+  [sides, ..] = inset.inset(@cell, 0.99 * @depth) else panic("a cell is as deep as its depth")
   sides[0].from
 }
 
