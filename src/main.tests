@@ -522,6 +522,16 @@ test "the drawn cells meet a tight tolerance" with scenarios {
   })
 }
 
+test "specks beside a giant are drawn whole, and with their areas" with scenarios {
+  with_tool(() => {
+    (drawn, lines) = designed("1x100000 5x1 -t polygon:6:300")
+    expect lines[0] == "6 cells, all within 1% of their areas"
+    share = geometry.area(drawn.tray) / 1e10
+    for cell in drawn.cells[1..] { expect (geometry.area(cell) / share - 1.0).abs() < 0.01 }
+    expect_cookies_in_their_cells(drawn, 2)
+  })
+}
+
 test "the guides number the cells as the report does" with scenarios {
   with_tool(() => {
     (drawn, _) = designed("4x60 9x30 -s 3")
