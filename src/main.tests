@@ -183,7 +183,7 @@ fn expect_cookies_in_their_cells(drawn: Drawing, rings: Size) {
     expect cookie.layers[0].loops.size == 1
     var beneath: List<geometry.Polygon> = [drawn.cells[at]]
     for layer in cookie.layers {
-      expect layer.area() > 0.0
+      expect layer.area() > 0.0 and (layer.stroke == "" or layer.stroke_width > 0.0)
       for p in layer.samples() {
         expect beneath.any(polygon => holds_disk(polygon, p, layer.stroke_width / 2.0))
       }
@@ -529,6 +529,39 @@ test "specks beside a giant are drawn whole, and with their areas" with scenario
     share = geometry.area(drawn.tray) / 1e10
     for cell in drawn.cells[1..] { expect (geometry.area(cell) / share - 1.0).abs() < 0.01 }
     expect_cookies_in_their_cells(drawn, 2)
+  })
+}
+
+type Zeros = Int where 0 <= it <= 5
+
+// Unlike the others, this makes no allowance for how the SVG's numbers happen to be rounded.
+test "the picture bears out the report at any scale and tolerance" (
+  giant: Zeros,
+  tightness: Zeros,
+  smallness: Zeros,
+  rings: Rings,
+  seed: u16,
+) with scenarios {
+  set_time_limit(120s)
+  (diameter, percent) = ((10.0).powi(giant), 10.0 * (0.1).powi(tightness))
+  width = 300.0 * (0.03).powi(smallness)
+  order = "1x{diameter} 3x1 -t polygon:4:{width} --seed {seed} --rounds 30"
+  with_tool(() => {
+    (drawn, lines) = designed("{order} --tolerance {percent} --rings {rings}")
+    tray = Bounds.of(drawn.tray)
+    expect ((tray.high.x - tray.low.x) / width - 1.0).abs() < 1e-4
+
+    for cell, polygon in drawn.cells {
+      dough = if cell == 0 { diameter * diameter } else { 1.0 }
+      target = geometry.area(drawn.tray) * dough / (diameter * diameter + 3.0)
+      error = 100.0 * (geometry.area(polygon) / target - 1.0)
+      match listed_misses(lines).first_where(miss => miss.cell == cell) {
+        some(miss) => expect (error - miss.percent).abs() < 0.1 * percent
+        none => expect error.abs() < 1.1 * percent
+      }
+    }
+
+    expect_cookies_in_their_cells(drawn, rings)
   })
 }
 
