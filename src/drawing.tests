@@ -14,7 +14,7 @@ pub data DrawnCookie { topping: Text, layers: List<Layer> = [], garnish: List<Pi
 
 pub data Drawing {
   page: Bounds,
-  grain: F64,  // The SVG's numbers are rounded to this, which is a tenth of its own unit.
+  grain: F64,  // The SVG's numbers are rounded to this.
   tray: Polygon = [],
   cells: List<Polygon> = [],         // These are only there with --guides.
   labels: List<(Text, Point)> = [],  // And so are these.
@@ -29,7 +29,8 @@ pub fn Drawing.read(svg: Str) -> Drawing {
   expect (millimeters(attribute(lines[0], "height")) / height / unit - 1.0).abs() < 1e-3
 
   page = Bounds { low: point(left, top) * unit, high: point(left + width, top + height) * unit }
-  var drawing = Drawing { page, grain: 0.1 * unit }
+  (_, some(decimals)) = attribute(lines[0], "viewBox").cut_last('.') else panic("no decimals")
+  var drawing = Drawing { page, grain: (0.1).powi(decimals.size) * unit }
   for at, line in lines {
     expect line.starts_with("<use ") or not line.contains("transform")
     if line.starts_with(`<g id="cookie-`) {

@@ -4,7 +4,7 @@ import math { tau }
 import random
 import ./geometry { Point, Polygon, direction, distance }
 import ./rounding { Cookie }
-import ./svg
+import ./svg { Pen }
 import ./toppings { Topping }
 
 // How many random places are tried on each cookie.
@@ -62,6 +62,7 @@ fn places(patch: [Point], radius: F64, facing: Point, edit rng: random.Rng) -> L
 
 // Strews pieces over the patches of the cookie that are free.
 pub fn draw(
+  pen: Pen,
   cookie: Cookie,
   topping: Topping,
   patches: [Polygon],
@@ -73,23 +74,23 @@ pub fn draw(
   for patch in patches {
     var rng = random.new(seed)
     for piece, p in places(patch, radius, facing, edit rng) {
-      pieces.push(draw_piece(shape_name(topping, piece), p, radius, facing, rng.float()))
+      pieces.push(draw_piece(pen, shape_name(topping, piece), p, radius, facing, rng.float()))
     }
   }
 
   // Every try may miss a long, thin patch, but there's always room where the cookie is deepest.
   if pieces.is_empty() {
-    return draw_piece(shape_name(topping, 0), cookie.deep_point(), radius, facing, 0.0)
+    return draw_piece(pen, shape_name(topping, 0), cookie.deep_point(), radius, facing, 0.0)
   }
 
   Html.join(pieces)
 }
 
 // `twist` is the part of a full turn by which the piece is turned from `facing`.
-fn draw_piece(shape: Literal, p: Point, radius: F64, facing: Point, twist: F64) -> Html {
+fn draw_piece(pen: Pen, shape: Literal, p: Point, radius: F64, facing: Point, twist: F64) -> Html {
   degrees = (facing.y.atan2(facing.x) / tau + twist) * 360.0
   """
-    <use href="#{shape}" transform="translate({svg.pair(p)}) rotate({degrees.to_fixed(0)}) scale({svg.hundredth(radius)})"/>
+    <use href="#{shape}" transform="translate({pen.pair(p)}) rotate({degrees.to_fixed(0)}) scale({pen.hundredth(radius)})"/>
 
     """
 }

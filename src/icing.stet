@@ -2,7 +2,7 @@
 import markup
 import ./geometry { Polygon }
 import ./rounding { Cookie }
-import ./svg { length }
+import ./svg { Pen }
 import ./toppings { Topping }
 
 data Colors { icing: Str, edge: Str, piping: Str }
@@ -25,23 +25,25 @@ fn ring_spacing(rings: Size) -> F64 { (last_ring_margin - icing_margin) / F64(ma
 
 fn ring_margin(ring: Int, rings: Size) -> F64 { icing_margin + F64(ring) * ring_spacing(rings) }
 
+pub fn ring_width(rings: Size) -> F64 { 0.3 * ring_spacing(rings) }
+
 // `seam` is the margin that keeps cookies apart. It's the same for all but the thinnest.
-pub fn draw(cookie: Cookie, topping: Topping, rings: Size, seam: F64) -> Html {
+pub fn draw(pen: Pen, cookie: Cookie, topping: Topping, rings: Size, seam: F64) -> Html {
   palette = colors(topping)
   depth = cookie.depth
   edge = cookie.edge(min(seam, widest_seam * depth))
   var layers = List<Html>()
   layers.push("""
-    <path d="{svg.contour_path(edge)}" fill="#d9964a"/>
-    <path d="{path(cookie, 0.13 * depth)}" fill="#f0c078"/>
-    <path d="{path(cookie, icing_margin * depth)}" fill="{palette.icing}" stroke="{palette.edge}" stroke-width="{length(0.035 * depth)}"/>
+    <path d="{pen.contour_path(edge)}" fill="#d9964a"/>
+    <path d="{path(pen, cookie, 0.13 * depth)}" fill="#f0c078"/>
+    <path d="{path(pen, cookie, icing_margin * depth)}" fill="{palette.icing}" stroke="{palette.edge}" stroke-width="{pen.length(0.035 * depth)}"/>
 
     """)
 
   for ring in 1..=rings {
     margin = ring_margin(ring, rings) * depth
     layers.push("""
-      <path class="ring" d="{path(cookie, margin)}" fill="none" stroke="{palette.piping}" stroke-width="{length(0.3 * ring_spacing(rings) * depth)}"/>
+      <path class="ring" d="{path(pen, cookie, margin)}" fill="none" stroke="{palette.piping}" stroke-width="{pen.length(ring_width(rings) * depth)}"/>
 
       """)
   }
@@ -56,4 +58,4 @@ pub fn free_patches(cookie: Cookie, rings: Size) -> List<Polygon> {
   loops.map(bends => bends.flat_map(bend => [bend.arrive, bend.leave]))
 }
 
-fn path(cookie: Cookie, margin: F64) -> Text { svg.contour_path(cookie.contour(margin)) }
+fn path(pen: Pen, cookie: Cookie, margin: F64) -> Text { pen.contour_path(cookie.contour(margin)) }

@@ -103,6 +103,7 @@ fn Design.svg(self, options: Options) -> Text {
     roundness: F64(options.rounding) / 100.0,
     rings: options.rings,
     has_guides: options.guides,
+    tolerance: options.tolerance / 100.0,
   }
 
   picture.draw(@tray, @baked.tiling, @choice.toppings, style)

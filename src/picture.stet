@@ -5,7 +5,7 @@ import ./garnish
 import ./geometry { Bounds, Point }
 import ./icing
 import ./rounding { Cookie, Roundness }
-import ./svg { length, pair, polygon_path }
+import ./svg { Pen }
 import ./tiling { Tiling }
 import ./toppings { Topping }
 import ./tray { Tray }
@@ -13,36 +13,50 @@ import ./tray { Tray }
 // The width of the tray's lip, which lies outside its outline.
 const lip = 0.03
 
-pub data Style { roundness: Roundness, rings: Size, has_guides: Bool }
+// `tolerance` is the part of its area by which a cell may be off.
+pub data Style { roundness: Roundness, rings: Size, has_guides: Bool, tolerance: F64 }
 
 pub fn draw(tray: Tray, tiling: Tiling, toppings: [Topping], style: Style) -> Text {
+  pen = pen_for(tiling, style)
   usual_width = (tray.area() / F64(toppings.size)).sqrt()
   cookies = parallel.filled_by(toppings.size, i => Cookie.new(tiling.polygons[i], style.roundness))
   groups = parallel.filled_by(cookies.size, i => {
     cookie = cookies[i]
-    var layers = icing.draw(cookie, toppings[i], style.rings, 0.02 * usual_width)
+    var layers = icing.draw(pen, cookie, toppings[i], style.rings, 0.02 * usual_width)
 
     // A large cookie gets more pieces of garnish, and only somewhat larger ones.
     radius =
       (0.1 * (usual_width * cookie.depth).sqrt()).clamp(0.08 * cookie.depth, 0.3 * cookie.depth)
     facing = geometry.direction(i % tray.symmetry, tray.symmetry)
     patches = icing.free_patches(cookie, style.rings)
-    layers.add(garnish.draw(cookie, toppings[i], patches, radius, facing, i / tray.symmetry))
+    layers.add(garnish.draw(pen, cookie, toppings[i], patches, radius, facing, i / tray.symmetry))
 
     group(i, toppings[i], layers)
   })
 
-  guides: Html = if style.has_guides { draw_guides(cookies) } else { "" }
+  guides: Html = if style.has_guides { draw_guides(pen, cookies) } else { "" }
 
   page = Bounds.of(tray.outline).grown(2.0 * lip)
   size = page.high - page.low
-  size_mm = size * tray.radius_mm
+  (width, height) =
+    (pen.millimeters(size.x, tray.radius_mm), pen.millimeters(size.y, tray.radius_mm))
   document: Html = """
-    <svg xmlns="http://www.w3.org/2000/svg" width="{size_mm.x.to_fixed(3)}mm" height="{size_mm.y.to_fixed(3)}mm" viewBox="{pair(page.low)} {pair(size)}" stroke-linejoin="round" stroke-linecap="round">
-    {garnish.shapes}{draw_tray(tray)}{groups}{guides}</svg>
+    <svg xmlns="http://www.w3.org/2000/svg" width="{width}" height="{height}" viewBox="{pen.pair(page.low)} {pen.pair(size)}" stroke-linejoin="round" stroke-linecap="round">
+    {garnish.shapes}{draw_tray(pen, tray)}{groups}{guides}</svg>
 
     """
   document.xml()
+}
+
+// Moving a cell's edge by some part of its thickness changes its area by that part. So this pen
+// can't move an area by a tenth of the tolerance, or an edge by a tenth of a ring's width.
+fn pen_for(tiling: Tiling, style: Style) -> Pen {
+  var thinnest = F64.infinity()
+  for cell in tiling.polygons {
+    thinnest = min(thinnest, geometry.area(cell) / geometry.perimeter(cell))
+  }
+
+  Pen.new(thinnest * min(style.tolerance, icing.ring_width(style.rings)) / 10.0)
 }
 
 fn group(cookie: Int, topping: Topping, layers: Html) -> Html {
@@ -53,24 +67,24 @@ fn group(cookie: Int, topping: Topping, layers: Html) -> Html {
     """
 }
 
-fn draw_tray(tray: Tray) -> Html {
-  outline = polygon_path(tray.outline)
+fn draw_tray(pen: Pen, tray: Tray) -> Html {
+  outline = pen.polygon_path(tray.outline)
   """
-    <path d="{outline}" fill="none" stroke="#b87948" stroke-width="{length(2.0 * lip)}"/>
-    <path id="tray" d="{outline}" fill="#4a2c1c" stroke="#4a2c1c" stroke-width="{length(0.8 * lip)}"/>
+    <path d="{outline}" fill="none" stroke="#b87948" stroke-width="{pen.length(2.0 * lip)}"/>
+    <path id="tray" d="{outline}" fill="#4a2c1c" stroke="#4a2c1c" stroke-width="{pen.length(0.8 * lip)}"/>
 
     """
 }
 
 // The cells as they were before rounding, with the numbers that the report uses.
-fn draw_guides(cookies: [Cookie]) -> Html {
+fn draw_guides(pen: Pen, cookies: [Cookie]) -> Html {
   var guides = List<Html>()
   for i, cookie in cookies {
     width = geometry.area(cookie.cell).sqrt()
     middle = label_place(cookie)
     guides.push("""
-      <path id="cell-{i + 1}" d="{polygon_path(cookie.cell)}" fill="none" stroke="#00b4ff" stroke-width="{length(width / 60.0)}"/>
-      <text x="{length(middle.x)}" y="{length(middle.y)}" font-size="{length(width / 3.0)}" stroke="#fff" stroke-width="{length(width / 16.0)}">{i + 1}</text>
+      <path id="cell-{i + 1}" d="{pen.polygon_path(cookie.cell)}" fill="none" stroke="#00b4ff" stroke-width="{pen.length(width / 60.0)}"/>
+      <text x="{pen.length(middle.x)}" y="{pen.length(middle.y)}" font-size="{pen.length(width / 3.0)}" stroke="#fff" stroke-width="{pen.length(width / 16.0)}">{i + 1}</text>
 
       """)
   }

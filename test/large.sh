@@ -33,10 +33,10 @@ awk -F '"' '
     total += area()
     cells++
 
-    # The numbers are rounded to a tenth of a unit, which can move an area by 0.3% more.
+    # Rounding the numbers can move an area by a tenth of the tolerance more.
     diameter = cell <= 1000 ? 50 : cell <= 4000 ? 30 : 20
     ratio = area() / tray / (diameter ^ 2 / (1000 * 50 ^ 2 + 3000 * 30 ^ 2 + 6000 * 20 ^ 2))
-    if (ratio < 0.987 || ratio > 1.013) fail("cell " cell " has " ratio " of its share")
+    if (ratio < 0.989 || ratio > 1.011) fail("cell " cell " has " ratio " of its share")
 
     for (i = 1; i <= count; i++) {
       if (corner[i] == corner[i + 1]) continue
