@@ -512,6 +512,13 @@ test "a miss is printed more finely than a tight tolerance" with scenarios {
   })
 }
 
+test "a miss's area can be told from its target on a small tray" with scenarios {
+  with_tool(() => {
+    (_, lines) = designed("1x20 2x10 -s 2 -t rectangle:0.6x0.1 --rounds 0")
+    expect lines[1] == "  cell 1 (size 10) is 53.94% too large: 0.0154 mm², not 0.0100"
+  })
+}
+
 test "the drawn cells meet a tight tolerance" with scenarios {
   with_tool(() => {
     (drawn, lines) = designed("3x60 6x30 -t rectangle:180x100 --rounds 4 --tolerance 0.01")
