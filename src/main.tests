@@ -479,6 +479,10 @@ test "the report lists just the drawn cells that are beyond the tolerance" (
           expect percent.abs() > limit - blur_percent and miss.diameter == diameter
           expect (miss.percent - percent).abs() < 0.005 + blur_percent
           expect max((miss.area - area).abs(), (miss.target - target).abs()) < 0.05 + blur
+
+          // The two areas show the miss, whatever their size.
+          gap = target * miss.percent / 100.0
+          expect ((miss.area - miss.target) / gap - 1.0).abs() < 0.11
         }
         else => panic("a miss is listed twice")
       }
