@@ -1,6 +1,7 @@
 // What the designer is told beside the picture. Cells are numbered from 1.
 import ./baking { Baked }
 import ./batch { Batch }
+import ./decimals
 import ./tiling { Border }
 import ./toppings { Choice }
 import ./tray { Tray }
@@ -31,13 +32,12 @@ fn miss_line(cookie: Int, baked: Baked, tray: Tray, batch: Batch, tolerance_perc
   area = tray.square_mm(baked.areas[cookie])
   target = tray.square_mm(baked.targets[cookie])
   error = 100.0 * (baked.areas[cookie] / baked.targets[cookie] - 1.0)
-  how_far = "{error.abs().to_fixed(places(tolerance_percent))}% too {if error > 0.0 { "large" } else { "small" }}"
-  "  cell {cookie + 1} (size {batch.kind(cookie).diameter}) is {how_far}: {area.to_fixed(1)} mm², not {target.to_fixed(1)}"
-}
 
-// Enough decimal places that a miss of a tight tolerance isn't printed as 0.
-fn places(tolerance_percent: F64) -> Int {
-  (2.0 - tolerance_percent.log10().floor()).to_int_clamped(2, 16)
+  // Neither a tight tolerance nor a small cookie may make a miss look like none.
+  percent = error.abs().to_fixed(2 + decimals.places(tolerance_percent, 0, 14))
+  places = decimals.places((area - target).abs() / 10.0, 1, 100)
+  how_far = "{percent}% too {if error > 0.0 { "large" } else { "small" }}"
+  "  cell {cookie + 1} (size {batch.kind(cookie).diameter}) is {how_far}: {area.to_fixed(places)} mm², not {target.to_fixed(places)}"
 }
 
 pub fn matches(choice: Choice, borders: [Border], tray: Tray) -> List<Text> {
