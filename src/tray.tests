@@ -27,6 +27,20 @@ test "a typed triangle is made exactly symmetric" {
   expect distance(tray.outline[0].rotate(direction(1, 3)), tray.outline[1]) < 1e-12
 }
 
+test "a corner that's typed on a slanted side doesn't hide the symmetry" {
+  expect is_near(area_mm("outline:0,0 100,0 83.33,28.87 50,86.6", 3), 4330.0)
+}
+
+fn typed(corners: [Point]) -> Text {
+  "outline:{corners.map(p => "{p.x.to_fixed(2)},{p.y.to_fixed(2)}").join(" ")}"
+}
+
+// Rounding puts some corners exactly in line with those beside them, and not their turned copies.
+test "a finely traced circle has its symmetry" {
+  circle = typed(List.filled_by(600, i => direction(i, 600) * 100.0))
+  expect is_near(area_mm(circle, 6), 31_416.0)
+}
+
 test "a tray without the symmetry is refused" {
   expect Tray.read("rectangle:30x20", 4) fails :not_symmetric
   expect Tray.read("star:5:100", 2) fails :not_symmetric
