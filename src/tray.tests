@@ -1,3 +1,5 @@
+import random
+
 fn area_mm(description: Str, symmetry: Symmetry) -> F64 {
   tray = Tray.read(description, symmetry)
   tray.square_mm(tray.area())
@@ -41,9 +43,59 @@ test "a finely traced circle has its symmetry" {
   expect is_near(area_mm(circle, 6), 31_416.0)
 }
 
+type Turns = Int where 2 <= it <= 8
+
+// A jagged outline with this symmetry. Some sides have extra corners, and it may start at any.
+fn symmetric_outline(symmetry: Turns, edit rng: random.Rng) -> Polygon {
+  var reaches = List<F64>(), corners = List<Point>()
+  for _ in 0..3 + rng.below(3) { reaches.push(50.0 + 50.0 * rng.float()) }
+  count = reaches.size * symmetry
+  shape = List.filled_by(count, i => direction(i, count) * reaches[i % reaches.size])
+  for i, corner in shape {
+    corners.push(corner)
+    if rng.chance(0.3) {
+      corners.push(corner.mix(geometry.next_corner(shape, i), 0.1 + 0.8 * rng.float()))
+    }
+  }
+
+  start = rng.below(corners.size)
+  corners[start..] + corners[..start]
+}
+
+test "a symmetric outline is accepted however it's typed, and keeps its shape" (
+  symmetry: Turns,
+  seed: u32,
+) {
+  var rng = random.new(seed)
+  corners = symmetric_outline(symmetry, edit rng)
+  tray = Tray.read(typed(corners), symmetry)
+  outline = tray.outline.map(p => p * tray.radius_mm)
+  expect corners.all(p => geometry.distance_to_edge(outline, p) < 0.05)
+  expect outline.all(p => geometry.distance_to_edge(corners, p) < 0.05)
+  for i, p in outline {
+    image = outline[(i + outline.size / symmetry) % outline.size]
+    expect distance(p.rotate(direction(1, symmetry)), image) < 1e-9
+  }
+}
+
+test "an outline with a dent or a bump in any one side is refused" (
+  symmetry: Turns,
+  is_dent: Bool,
+  seed: u32,
+) {
+  var rng = random.new(seed)
+  var corners = symmetric_outline(symmetry, edit rng)
+  at = rng.below(corners.size)
+  (from, to) = (corners[at], geometry.next_corner(corners, at))
+  sideways = (to - from).perpendicular().normalize_or_zero() * if is_dent { 0.3 } else { -0.3 }
+  corners.insert(at + 1, from.mix(to, 0.5) + sideways)
+  expect Tray.read(typed(corners), symmetry) fails :not_symmetric
+}
+
 test "a tray without the symmetry is refused" {
   expect Tray.read("rectangle:30x20", 4) fails :not_symmetric
   expect Tray.read("star:5:100", 2) fails :not_symmetric
+  expect Tray.read("polygon:100:300", 3) fails :not_symmetric
   expect Tray.read("heart:100", 2) fails :not_symmetric
   expect Tray.read("outline:0,0 100,0 50,85", 3) fails :not_symmetric
 }
