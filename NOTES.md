@@ -27,6 +27,7 @@
 - The width of a polygon, a star or a flower is that of the circle through its tips. In an outline, y
   points down the page.
 - A typed outline may be off its symmetry by 0.1% of its radius, and is then made exactly symmetric.
+  Only its shape counts, and not where its corners were typed. A named shape gets no such allowance.
 - A symmetry is at most 360, as is a number of sides, points or petals.
 - A cookie whose share is under 1e-10 of the square of the tray's radius is refused as too small.
 - Corners within 1e-7 of the tray's radius are one corner. Any longer edge makes two cells neighbors.

@@ -7,7 +7,7 @@ pub type Symmetry = Int where 1 <= it <= 360
 // Points that are closer than this count as one. Like all lengths from here on, it's in tray radii.
 pub const precision = 1e-7
 
-// How far a typed corner may be from its symmetric place, since a third of a turn can't be typed.
+// How far a typed outline may be from its symmetric place, since a third of a turn can't be typed.
 const symmetry_slack = 1e-3
 
 // A curved outline is cut into at least this many straight edges.
@@ -33,8 +33,9 @@ pub fn Tray.read(description: Str, symmetry: Symmetry) -> Tray {
   corners = read_shape(description, symmetry)
   (outline, radius_mm) = normalized(corners) else fail Problem.not_simple
   if not geometry.is_simple(outline, 10.0 * precision) { fail Problem.not_simple }
-  exact =
-    made_symmetric(without_straight_corners(outline), symmetry) else fail Problem.not_symmetric
+  slack = if description.starts_with("outline:") { symmetry_slack } else { precision }
+  exact = made_symmetric(without_straight_corners(outline), symmetry, slack)
+    else fail Problem.not_symmetric
   if not geometry.is_simple(exact, 10.0 * precision) { fail Problem.not_simple }
   Tray { outline: exact, symmetry, radius_mm }
 }
@@ -137,7 +138,7 @@ fn normalized(take corners: Polygon) -> (Polygon, F64)? {
   (corners.map(corner => (corner - center) * (1.0 / radius)), radius)
 }
 
-// A corner that's typed in the middle of one side would hide the outline's symmetry.
+// A corner that's typed in the middle of a side adds nothing to the shape.
 fn without_straight_corners(outline: [Point]) -> Polygon {
   var kept = List<Point>()
   for i, corner in outline {
@@ -149,16 +150,48 @@ fn without_straight_corners(outline: [Point]) -> Polygon {
   kept
 }
 
-// Repeats the first part of the outline exactly, or returns none if the rest is too far from that.
-fn made_symmetric(outline: [Point], symmetry: Symmetry) -> Polygon? {
-  if outline.size % symmetry != 0 { return none }
-  period = outline.size / symmetry
-  var exact = List<Point>()
-  for i, corner in outline {
-    turned = outline[i % period].rotate(direction(i / period, symmetry))
-    if distance(turned, corner) > symmetry_slack { return none }
-    exact.push(turned)
+// Repeats the first part of the outline exactly, or returns none if the rest is more than `slack`
+// from that.
+fn made_symmetric(outline: [Point], symmetry: Symmetry, slack: F64) -> Polygon? {
+  if symmetry == 1 { return copy outline }
+  period = corners_before(outline[0].rotate(direction(1, symmetry)), outline, slack)
+  if period == 0 { return none }
+  exact = List.filled_by(period * symmetry, i => {
+    outline[i % period].rotate(direction(i / period, symmetry))
+  })
+
+  if keep_together(outline, exact, slack) { exact } else { none }
+}
+
+// How many corners the outline passes before it gets to `p`, or as near as it comes.
+fn corners_before(p: Point, outline: [Point], slack: F64) -> Int {
+  corner = outline.find_min_by(other => distance(p, other)) else panic("no corners")
+  if distance(p, outline[corner]) <= slack { return corner }
+
+  gaps = List.filled_by(outline.size, i => {
+    geometry.distance_to_segment(p, outline[i], geometry.next_corner(outline, i))
+  })
+
+  1 + (gaps.find_min_by(gap => gap) else panic("no edges"))
+}
+
+// Whether two outlines that start at one point stay within `slack` of each other all the way
+// around. Either may have corners where the other has none.
+fn keep_together(a: [Point], b: [Point], slack: F64) -> Bool {
+  var i = 0, j = 0
+  while i < a.size and j < b.size {
+    (next_a, next_b) = (geometry.next_corner(a, i), geometry.next_corner(b, j))
+    if distance(next_a, next_b) <= slack {
+      (i, j) = (i + 1, j + 1)
+    } else if geometry.distance_to_segment(next_a, b[j], next_b) <= slack {
+      i += 1
+    } else if geometry.distance_to_segment(next_b, a[i], next_a) <= slack {
+      j += 1
+    } else {
+      return false
+    }
   }
 
-  exact
+  // One is back at the start, so any corners that the other has yet to reach have to be there too.
+  (a[min(i + 1, a.size)..] + b[min(j + 1, b.size)..]).all(p => distance(p, a[0]) <= slack)
 }

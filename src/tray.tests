@@ -95,6 +95,7 @@ test "an outline with a dent or a bump in any one side is refused" (
 test "a tray without the symmetry is refused" {
   expect Tray.read("rectangle:30x20", 4) fails :not_symmetric
   expect Tray.read("star:5:100", 2) fails :not_symmetric
+  expect Tray.read("rectangle:100x100.05", 4) fails :not_symmetric
   expect Tray.read("polygon:100:300", 3) fails :not_symmetric
   expect Tray.read("heart:100", 2) fails :not_symmetric
   expect Tray.read("outline:0,0 100,0 50,85", 3) fails :not_symmetric
