@@ -18,3 +18,25 @@ test "a hair of a tray is filled as quickly when it's slanted" {
   sites = scatter(tray, helpers.order("200x1", 1), edit rng)
   expect sites.all(site => geometry.contains(tray.outline, site.center))
 }
+
+type Zeros = Int where 1 <= it <= 5
+
+test "disks are spread over both arms of a letter L, however thin or turned" (
+  thinness: Zeros,
+  degrees: u8,
+  seed: u32,
+) {
+  (width, turn) = ((0.1).powi(thinness), geometry.direction(degrees, 360))
+  letter_l = [(0.0, 0.0), (3.0, 0.0), (3.0, width), (width, width), (width, 1.0), (0.0, 1.0)]
+  corners = letter_l.map(((x, y)) => point(x, y).rotate(turn))
+  tray = Tray.read("outline:{corners.map(p => "{p.x},{p.y}").join(" ")}", 1)
+  var rng = random.new(seed)
+  sites = scatter(tray, helpers.order("200x1", 1), edit rng)
+  expect sites.all(site => geometry.contains(tray.outline, site.center))
+
+  // The short arm has a quarter of the area. The bounds are five standard deviations from that.
+  (elbow, end) = (tray.outline[0], tray.outline[5])
+  reach = 1.01 * width / tray.radius_mm
+  on_short_arm = sites.count(site => geometry.distance_to_segment(site.center, elbow, end) < reach)
+  expect 20 <= on_short_arm <= 80
+}
