@@ -3,7 +3,8 @@ import math { pi }
 import random
 import ./batch { Batch }
 import ./cell { Site }
-import ./geometry { Bounds, Point, direction, distance, point }
+import ./geometry { Point, direction, distance, point }
+import ./spots { Spots }
 import ./tray { Tray }
 
 // Each disk takes the roomiest of this many random spots.
@@ -20,11 +21,12 @@ pub fn scatter(tray: Tray, batch: Batch, edit rng: random.Rng) -> List<Site> {
   var order = List.filled_by(sites.size, orbit => orbit)
   order.sort_by(orbit => (not batch.is_center(orbit), -sites[orbit].weight))
 
+  spots = Spots.new(tray.outline)
   var placed = Placed { bucket_width: 2.0 * (tray.area() / F64(batch.size())).sqrt() }
   for orbit in order {
     radius = sites[orbit].weight.sqrt()
     if not batch.is_center(orbit) {
-      sites[orbit].center = roomy_spot(tray, placed, radius, edit rng)
+      sites[orbit].center = roomy_spot(tray, spots, placed, radius, edit rng)
     }
 
     for turn in 0..batch.orbit_size(orbit) {
@@ -38,14 +40,17 @@ pub fn scatter(tray: Tray, batch: Batch, edit rng: random.Rng) -> List<Site> {
   sites
 }
 
-fn roomy_spot(tray: Tray, placed: Placed, radius: F64, edit rng: random.Rng) -> Point {
-  bounds = Bounds.of(tray.outline)
-  var best = geometry.origin, best_room = -F64.infinity(), tried = 0
-  while tried < spots_per_disk and best_room < radius {
-    center = bounds.at(rng.float(), rng.float())
-    if not geometry.contains(tray.outline, center) { continue }
-    tried += 1
-
+fn roomy_spot(
+  tray: Tray,
+  spots: Spots,
+  placed: Placed,
+  radius: F64,
+  edit rng: random.Rng,
+) -> Point {
+  var best = geometry.origin, best_room = -F64.infinity()
+  for _ in 0..spots_per_disk {
+    if best_room >= radius { break }
+    center = spots.pick(edit rng)
     var room =
       min(placed.room(Disk { center, radius }), geometry.distance_to_edge(tray.outline, center))
     if tray.symmetry > 1 {
