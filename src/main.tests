@@ -533,6 +533,15 @@ test "the drawn cells meet a tight tolerance" with scenarios {
   })
 }
 
+test "a tolerance that's finer than the usual rounding holds in the picture too" with scenarios {
+  with_tool(() => {
+    (drawn, lines) = designed("9x30 -t rectangle:180x100 --rounds 9 --tolerance 0.000001")
+    expect lines[0] == "9 cells, all within 0.000001% of their areas"
+    share = geometry.area(drawn.tray) / 9.0
+    for cell in drawn.cells { expect (geometry.area(cell) / share - 1.0).abs() < 1.1e-8 }
+  })
+}
+
 test "specks beside a giant are drawn whole, and with their areas" with scenarios {
   with_tool(() => {
     (drawn, lines) = designed("1x100000 5x1 -t polygon:6:300")

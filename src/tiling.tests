@@ -23,6 +23,18 @@ test "a border of two edges is listed once, with their whole length" {
   expect tiling.borders == [Border { a: 0, b: 1, length: (2.0).sqrt() }]
 }
 
+// The center is split in two along a diagonal, which gives the first and third quarters an edge.
+test "a hairline edge is a border" {
+  hair = each(1e-7, 1e-5, 1e-3)
+  var points = List.filled_by(9, i => geometry.point(F64(i % 3 - 1), F64(i / 3 - 1)) * (0.5).sqrt())
+  points.extend([geometry.point(hair, -hair), geometry.point(-hair, hair)])
+  cells: List<List<Size>> = [[0, 1, 9, 10, 3], [1, 2, 5, 9], [9, 5, 8, 7, 10], [3, 10, 7, 6]]
+  (tray, batch) = (Tray.read("rectangle:2x2", 1), helpers.order("4x1", 1))
+  tiling = Tiling.checked(Mesh { points, cells }, tray, batch) else panic("refused")
+  expect tiling.borders.map(border => (border.a, border.b))
+    == [(0, 1), (0, 2), (0, 3), (1, 2), (2, 3)]
+}
+
 test "a wrong number of cells is refused" { expect on_square(quarters(), each(3, 5)) is none }
 
 test "a gap is refused" {
