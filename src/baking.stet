@@ -35,11 +35,12 @@ spec fn fits(area: F64, target: F64, tolerance: F64) -> Bool {
   (area - target).abs() <= tolerance * target
 }
 
-// The misses are the cells that don't fit their targets, and no others.
+// The misses are the cells that don't fit their targets, once each, and no others.
 pub spec fn Baked.is_measured_against(self, targets: [F64], tolerance: F64) -> Bool {
   identical(@targets, targets)
     and targets.size == @areas.size
     and every cookie in @misses { 0 <= cookie < @areas.size }
+    and every i in 1..@misses.size { @misses[i - 1] < @misses[i] }
     and every cookie, area in @areas {
       @misses.has(cookie) == not fits(area, targets[cookie], tolerance)
     }

@@ -57,6 +57,9 @@ pub fn choose(menu: Menu, batch: Batch, borders: [Border], seed: Int) -> Choice 
   claim result.toppings.size == batch.cookies.size and result.is_from(menu)
   claim result.lists_matches_on(borders)
 
+  // Matches are only called unavoidable on the word of the exhaustive search.
+  claim if result.is_fewest { Graph.exhaust returned true }
+
   pairs = borders.map(border => (border.a, border.b))
   (colors, is_fewest) = search(batch, pairs, menu.toppings.size, seed)
   toppings = List.filled_by(batch.size(), cookie => menu.toppings[colors[cookie]])
