@@ -568,6 +568,7 @@ test "the picture bears out the report at any scale and tolerance" (
   order = "1x{diameter} 3x1 -t polygon:4:{width} --seed {seed} --rounds 30"
   with_tool(() => {
     (drawn, lines) = designed("{order} --tolerance {percent} --rings {rings}")
+    expect lines[0].starts_with("4 cells, all within ")
     tray = Bounds.of(drawn.tray)
     expect ((tray.high.x - tray.low.x) / width - 1.0).abs() < 1e-4
 
@@ -575,10 +576,7 @@ test "the picture bears out the report at any scale and tolerance" (
       dough = if cell == 0 { diameter * diameter } else { 1.0 }
       target = geometry.area(drawn.tray) * dough / (diameter * diameter + 3.0)
       error = 100.0 * (geometry.area(polygon) / target - 1.0)
-      match listed_misses(lines).first_where(miss => miss.cell == cell) {
-        some(miss) => expect (error - miss.percent).abs() < 0.1 * percent
-        none => expect error.abs() < 1.1 * percent
-      }
+      expect error.abs() < 1.1 * percent
     }
 
     expect_cookies_in_their_cells(drawn, rings)
