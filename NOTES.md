@@ -11,6 +11,8 @@
 - **Is one bad miss better than several slight ones?** It's taken to be: the search keeps the
   arrangement with the fewest misses, then the one whose worst miss is least, then the roundest. So
   `--tolerance` can change which you get. The other choice is to judge by the worst miss first.
+- **Should a huge or very slow order be refused?** The spec gives no limit, so there's none, and a
+  mistyped count or `--rings` runs until memory gives out. The other choice is a limit that you name.
 
 ## Rules that must always hold
 1. Before rounding, the cells cover the whole tray, and no two overlap.
@@ -44,4 +46,5 @@
   narrow for them without any rounding, and then their corners are sharp.
 - A cookie's dough is always in one piece. If the gap that's left around it would close a neck, it
   gets a thinner gap.
+- Every cookie has garnish, but a long, thin one may have just one piece.
 - The tray's lip is drawn outside its outline, so the page is a little larger than the tray.
