@@ -270,6 +270,12 @@ test "a cookie isn't cut in two by a slot that's narrower than its seam" with sc
   })
 }
 
+// The center cookie is a strip between the two halves, under a millionth as wide as it's long.
+test "a hairline cookie is drawn whole, and stays in its cell" with scenarios {
+  order = each("2x713 1x1 --seed 47 --rounding 0", "2x2631 1x1 --seed 57 --rounding 90")
+  with_tool(() => expect_cookies_in_their_cells(designed("{order} -s 2").0, 2))
+}
+
 test "the guides change nothing else in the picture" with scenarios {
   with_tool(() => {
     plain = run_command("4x60 9x30 -s 3").stdout
