@@ -46,3 +46,20 @@ test "a point is left just when it's deep enough" (seed: u32, corners: Corners) 
     }
   }
 }
+
+type Zeros = Int where 1 <= it <= 7
+
+test "a strip keeps all its sides, however thin and wherever it lies" (thinness: Zeros, seed: u32) {
+  var rng = random.new(seed)
+  for _ in 0..20 {
+    width = (0.1).powi(thinness) * (1.0 + rng.float())
+    (turn, place) = (geometry.direction(rng.below(3600), 3600), point(rng.float(), rng.float()))
+    corners = [point(0.0, 0.0), point(1.0, 0.0), point(1.0, width), point(0.0, width)]
+    depth = width * (0.01 + 0.48 * rng.float())
+    [sides] = inset(corners.map(p => p.rotate(turn) + place), depth) else panic("not one island")
+    expect sides.size == 4
+    for i, side in sides {
+      expect distance(side.to, sides[(i + 1) % 4].from) < 0.01 * depth
+    }
+  }
+}
