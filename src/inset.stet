@@ -19,13 +19,17 @@ type Margin { sides: List<Side>, fronts: List<Side> }
 pub fn inset(polygon: [Point], depth: F64) -> List<List<Side>> {
   require depth > 0.0
 
+  // The slack has to exceed the rounding of the coordinates, however thin the polygon is.
+  var slack = 1e-9 * depth
+  for corner in polygon { slack = max(slack, 1e-14 * corner.length()) }
+
   margins = margins_of(polygon, depth)
   var exposed = List<Side>()
   for margin in margins {
     for front in margin.fronts {
-      for side in uncovered_parts(front, margins, 1e-9 * depth) {
+      for side in uncovered_parts(front, margins, slack) {
         middle = side.from.mix(side.to, 0.5)
-        is_deep = geometry.distance_to_edge(polygon, middle) > depth * (1.0 - 1e-6)
+        is_deep = geometry.distance_to_edge(polygon, middle) > depth - 1000.0 * slack
         if is_deep and geometry.contains(polygon, middle) { exposed.push(side) }
       }
     }
