@@ -94,6 +94,33 @@ test "a value that's out of range is refused" with scenarios {
   })
 }
 
+const too_many_cookies = "an order can have at most 100,000 cookies, counting every size"
+
+const too_many_rings =
+  "a picture can have at most 500,000 rings, which is the number of cookies times --rings"
+
+test "an order beyond a limit is refused, and nothing is written" with scenarios {
+  out = each("", "-o old.svg", "-o new.svg")
+  with_tool(() => {
+    for (order, message) in [
+      ("7x60 --rings 101", "--rings must be 0 to 100 (see --help)"),
+      ("7x60 --rings 1000000000", "--rings must be 0 to 100 (see --help)"),
+      ("7x60 --rings -1", "--rings must be 0 to 100 (see --help)"),
+      ("7x60 --rounds 1001", "--rounds must be 0 to 1000 (see --help)"),
+      ("7x60 --rounds 1000000000", "--rounds must be 0 to 1000 (see --help)"),
+      ("7x60 --rounds -1", "--rounds must be 0 to 1000 (see --help)"),
+      ("3000x30 2001x20 --rings 100", too_many_rings),
+      ("60000x30 40001x20 -s 2", too_many_cookies),
+      ("6000000x35", too_many_cookies),
+      ("4000000000x1", too_many_cookies),
+    ] {
+      expect run_command("{order} {out}") == refused(message)
+    }
+
+    expect read_file("old.svg") == "an older picture" and read_file("new.svg") is none
+  })
+}
+
 // Between two halves, the center cookie's cell would be a strip that's too thin to have corners.
 test "when no cells pass the checks, nothing is drawn" with scenarios {
   with_tool(() => {
