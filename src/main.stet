@@ -38,6 +38,20 @@ Options is cli.Cli {
   out as "-o --out"
 }
 
+// Nothing beyond the limits is ever baked or drawn.
+claim before baking.bake(_, batch, settings) {
+  batch.cookies.size <= 100_000 and settings.rounds <= 1000
+}
+
+claim before picture.draw(_, tiling, _, style) {
+  style.rings <= 100 and tiling.polygons.size * style.rings <= 500_000
+}
+
+spec fn Options.is_too_large(self) -> Bool {
+  cookies = @kinds.sum(kind => kind.count)
+  cookies > 100_000 or cookies * @rings > 500_000
+}
+
 // An order that can't be filled as it stands.
 data Refusal { exit_code: u8, message: Text }
 
@@ -45,6 +59,11 @@ data Refusal { exit_code: u8, message: Text }
 data Design { tray: Tray, batch: Batch, baked: Baked, choice: Choice }
 
 fn design(options: Options) -> Design {
+  // An order that's too large is refused before any baking.
+  claim if options.is_too_large() {
+    fails Refusal { exit_code: 2, .. } and baking.bake never called
+  }
+
   // There's a cell and a topping for each cookie that was ordered, and no others.
   claim if succeeds {
     identical(result.batch.kinds, options.kinds)
