@@ -11,8 +11,6 @@
 - **Is one bad miss better than several slight ones?** It's taken to be: the search keeps the
   arrangement with the fewest misses, then the one whose worst miss is least, then the roundest. So
   `--tolerance` can change which you get. The other choice is to judge by the worst miss first.
-- **Should a huge or very slow order be refused?** The spec gives no limit, so there's none, and a
-  mistyped count or `--rings` runs until memory gives out. The other choice is a limit that you name.
 
 ## Rules that must always hold
 1. Before rounding, the cells cover the whole tray, and no two overlap.
@@ -23,6 +21,10 @@
    doesn't count, and a match is called unavoidable only if it is.
 6. A rounded cookie and its rings stay inside their own cell.
 7. The same command always draws the same picture.
+8. An order is refused as too large if it's beyond one of these limits, and only then: 100,000 cookies,
+   `--rings` 100, 500,000 rings in the picture, and `--rounds` 1000. That comes before any baking, with
+   exit code 2 and one line on standard error, and nothing else is written. A merely slow order is taken.
+9. The limits make no difference to the picture or the report of an order that's within them.
 
 ## Other rules
 - A circle or an oval is a polygon of at least 180 sides, and areas are shares of that polygon.
@@ -31,6 +33,7 @@
 - A typed outline may be off its symmetry by 0.1% of its radius, and is then made exactly symmetric.
   Only its shape counts, and not where its corners were typed. A named shape gets no such allowance.
 - A symmetry is at most 360, as is a number of sides, points or petals.
+- An option whose value is too long for 64 bits is said to be out of range, without the range.
 - A cookie whose share is under 1e-10 of the square of the tray's radius is refused as too small.
 - Corners within 1e-7 of the tray's radius are one corner. Any longer edge makes two cells neighbors.
 - Where a notch cuts a scrap off a cell, the scrap joins the cell that it shares its longest edge with.

@@ -1,6 +1,8 @@
 // The cookies that were ordered, numbered so that the symmetry is easy to follow.
 import ./tray { Symmetry }
 
+pub const max_cookies = 100_000
+
 pub type Count = Int where 1 <= it <= u32.max_value()
 
 // So many cookies of one diameter, written as in 6x45.
@@ -34,16 +36,20 @@ pub type Batch {
   claim @cookies.size % @symmetry <= 1
 
 // `uneven_counts` means that dividing each count by the symmetry left more than one cookie over.
-pub type Problem = no_cookies | uneven_counts
+pub type Problem = no_cookies | too_many | uneven_counts
 
 pub fn Batch.new(kinds: [Kind], symmetry: Symmetry) -> Batch {
-  // An order is refused only if it's empty, or more than one cookie would have to be in the center.
-  claim fails == (kinds.is_empty() or kinds.sum(kind => kind.count % symmetry) > 1)
+  // An order is refused only if it's empty or too large, or more than one cookie would have to be
+  // in the center.
+  claim (fails :too_many) == (kinds.sum(kind => kind.count) > 100_000)
+  claim fails
+    == (kinds.is_empty() or fails :too_many or kinds.sum(kind => kind.count % symmetry) > 1)
   claim if succeeds {
     result.symmetry == symmetry and identical(result.kinds, kinds)
   }
 
   // There are as many cookies of each kind as were ordered, and no others.
+  claim if succeeds { result.cookies.size == kinds.sum(kind => kind.count) }
   claim if succeeds {
     every at, kind in kinds { result.cookies.count(cookie => cookie == at) == kind.count }
   }
@@ -53,10 +59,13 @@ pub fn Batch.new(kinds: [Kind], symmetry: Symmetry) -> Batch {
   }
 
   if kinds.is_empty() { fail Problem.no_cookies }
+  if kinds.sum(kind => Int(kind.count)) > max_cookies { fail Problem.too_many }
 
   var cookies = List<Size>(), center: Size? = none
   for at, kind in kinds {
     invariant kinds[..at].sum(done => done.count % symmetry) == if center is none { 0 } else { 1 }
+    invariant kinds[..at].sum(done => done.count)
+      == cookies.size + if center is none { 0 } else { 1 }
     invariant if center is some(middle) { middle < at }
     invariant every cookie in cookies { cookie < at }
     invariant every done in 0..at {

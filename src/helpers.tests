@@ -4,10 +4,12 @@ import ./batch { Batch, Kind }
 import ./geometry { Polygon, direction }
 import ./tray { Symmetry, Tray }
 
-// The batch for an order such as "6x40 12x25".
-pub fn order(kinds: Str, symmetry: Symmetry) -> Batch {
-  Batch.new(kinds.words().map(word => Kind.read(word) else panic("not a kind")), symmetry)
+// Reads an order such as "6x40 12x25".
+pub fn kinds(text: Str) -> List<Kind> {
+  text.words().map(word => Kind.read(word) else panic("not a kind"))
 }
+
+pub fn order(text: Str, symmetry: Symmetry) -> Batch { Batch.new(kinds(text), symmetry) }
 
 pub type Corners = Int where 4 <= it <= 14
 

@@ -2,17 +2,22 @@
 import cli
 import io
 import ./baking { Baked }
-import ./batch { Batch, Kind }
+import ./batch { Batch, Kind, max_cookies }
 import ./picture
 import ./report
 import ./toppings { Choice, Menu }
 import ./tray { Symmetry, Tray }
 
+const max_total_rings = 500_000
+
 type Rounding = Int where 0 <= it <= 90
+type Rings = Int where 0 <= it <= 100
+type Rounds = Int where 0 <= it <= 1000
 type Percent = F64 where 0.0 < it <= 100.0, "has to be above 0, and at most 100"
 
 // Fills a tray with cookies that have spread into each other, and draws it as SVG.
 // Give each size of cookie as COUNTxDIAMETER, as in: cookies 7x60 24x35 30x20 -s 6 -o tray.svg
+// An order can have at most 100,000 cookies, and 500,000 rings in all (cookies times --rings).
 data Options {
   kinds: List<Kind>,
   // in mm: circle:W, oval:WxH, rectangle:WxH, polygon:SIDES:W, star:POINTS:W, flower:PETALS:W,
@@ -22,9 +27,9 @@ data Options {
   toppings: Menu = Menu.full(),  // the toppings to choose from
   tolerance: Percent = 1.0,      // how far a cell's area may be from its share
   rounding: Rounding = 55,       // how round the corners are, in percent
-  rings: Size = 2,               // how many rings to pipe on each cookie
+  rings: Rings = 2,              // how many rings to pipe on each cookie
   guides: Bool,                  // also draw the cells before rounding, with their numbers
-  rounds: Size = 60,             // how many times to move the centers and adjust the weights
+  rounds: Rounds = 60,           // how many times to move the centers and adjust the weights
   seed: Int = 1,                 // chooses how the disks are scattered
   out: cli.File?,                // save the picture here instead of printing it
 }
@@ -54,6 +59,32 @@ spec fn Options.is_too_large(self) -> Bool {
 
 // An order that can't be filled as it stands.
 data Refusal { exit_code: u8, message: Text }
+
+fn Options.batch(self) -> Batch {
+  // Within the limits, counts are refused only if there are none, or they don't suit the symmetry.
+  claim fails
+    == (@is_too_large() or @kinds.is_empty() or @kinds.sum(kind => kind.count % @symmetry) > 1)
+
+  batch = Batch.new(@kinds, @symmetry) catch problem {
+    message: Text = match problem {
+      :no_cookies => "give at least one size of cookie, as in 6x45 (see --help)"
+      :too_many =>
+        "an order can have at most {max_cookies.with_commas()} cookies, counting every size"
+      :uneven_counts => "each count has to be a multiple of {@symmetry} for that symmetry, apart from one extra cookie for the center"
+    }
+
+    fail Refusal { exit_code: 2, message }
+  }
+
+  if batch.size() * @rings > max_total_rings {
+    fail Refusal {
+      exit_code: 2,
+      message: "a picture can have at most {max_total_rings.with_commas()} rings, which is the number of cookies times --rings",
+    }
+  }
+
+  batch
+}
 
 // All that's worked out before anything is drawn or reported.
 data Design { tray: Tray, batch: Batch, baked: Baked, choice: Choice }
@@ -94,15 +125,7 @@ fn design(options: Options) -> Design {
     fail Refusal { exit_code: 2, message: "--tray: {problem.message}" }
   }
 
-  batch = Batch.new(options.kinds, options.symmetry) catch problem {
-    message: Text = match problem {
-      :no_cookies => "give at least one size of cookie, as in 6x45 (see --help)"
-      :uneven_counts => "each count has to be a multiple of {options.symmetry} for that symmetry, apart from one extra cookie for the center"
-    }
-
-    fail Refusal { exit_code: 2, message }
-  }
-
+  batch = options.batch()
   settings = baking.Settings {
     seed: options.seed,
     rounds: options.rounds,

@@ -121,6 +121,34 @@ test "an order beyond a limit is refused, and nothing is written" with scenarios
   })
 }
 
+// What the limits say of an order, without baking it.
+fn refusal_of(order: Str, symmetry: Symmetry, rings: Rings) -> Text? {
+  options = Options { kinds: helpers.kinds(order), symmetry, rings, guides: false, out: none }
+  _ = options.batch() catch refusal { return refusal.message }
+  none
+}
+
+test refusal_of {
+  "100000x1", 1, 5          => none
+  "100001x1", 1, 0          => too_many_cookies
+  "60000x30 40000x20", 3, 5 => none
+  "60000x30 40001x20", 2, 0 => too_many_cookies
+  "3000x30 2000x20", 1, 100 => none
+  "3000x30 2001x20", 2, 100 => too_many_rings
+  "83333x1", 1, 6           => none
+  "83334x1", 1, 6           => too_many_rings
+}
+
+test "the help gives the limits" with scenarios {
+  with_tool(() => {
+    help = run_command("--help").stdout
+    expect help.contains("at most 100,000 cookies, and 500,000 rings")
+    for (option, range) in [("--rings", "(0 to 100)"), ("--rounds", "(0 to 1000)")] {
+      expect help.lines().any(line => line.trim().starts_with(option) and line.contains(range))
+    }
+  })
+}
+
 // Between two halves, the center cookie's cell would be a strip that's too thin to have corners.
 test "when no cells pass the checks, nothing is drawn" with scenarios {
   with_tool(() => {
@@ -230,12 +258,12 @@ fn expect_cookies_in_their_cells(drawn: Drawing, rings: Size) {
   }
 }
 
-type Rings = Int where 0 <= it <= 5
+type FewRings = Int where 0 <= it <= 5
 
 test "each cookie is drawn inside its own cell, with its rings and garnish" (
   job: Job,
   rounding: Rounding,
-  rings: Rings,
+  rings: FewRings,
 ) with scenarios {
   set_time_limit(120s)
   with_tool(() => {
@@ -251,7 +279,7 @@ test "long, thin cookies have all their layers, and garnish" (
   length: Length,
   is_bent: Bool,
   rounding: Rounding,
-  rings: Rings,
+  rings: FewRings,
 ) with scenarios {
   set_time_limit(120s)
   letter_l = "outline:0,0 {length},0 {length},1 1,1 1,{length} 0,{length}"
@@ -592,7 +620,7 @@ test "the picture bears out the report at any scale and tolerance" (
   giant: Zeros,
   tightness: Zeros,
   smallness: Zeros,
-  rings: Rings,
+  rings: FewRings,
   seed: u16,
 ) with scenarios {
   set_time_limit(120s)
