@@ -121,6 +121,12 @@ test "an order beyond a limit is refused, and nothing is written" with scenarios
   })
 }
 
+test "a count of billions is told of the limit" with scenarios {
+  with_tool(() => {
+    expect run_command("5000000000x1") == refused(too_many_cookies)
+  })
+}
+
 // What the limits say of an order, without baking it.
 fn refusal_of(order: Str, symmetry: Symmetry, rings: Rings) -> Text? {
   options = Options { kinds: helpers.kinds(order), symmetry, rings, guides: false, out: none }
