@@ -127,6 +127,24 @@ test "a count of billions is told of the limit" with scenarios {
   })
 }
 
+type Digits = Int where 6 <= it <= 40
+type Repeats = Int where 1 <= it <= 300
+
+test "counts of any length are told what's wrong with them" (digits: Digits, repeats: Repeats)
+    with scenarios {
+  count = "9".repeat(digits)
+  malformed = "COOKIES must be a count and a diameter, both above 0, as in 6x45 (see --help)"
+  with_tool(() => {
+    for kind in ["{count}x1", "+{count}x1"] {
+      expect run_command("{kind} ".repeat(repeats)) == refused(too_many_cookies)
+    }
+
+    for kind in ["-{count}x1", "{count}.5x1", "{"0".repeat(digits)}x1"] {
+      expect run_command(kind) == refused(malformed)
+    }
+  })
+}
+
 // What the limits say of an order, without baking it.
 fn refusal_of(order: Str, symmetry: Symmetry, rings: Rings) -> Text? {
   options = Options { kinds: helpers.kinds(order), symmetry, rings, guides: false, out: none }
