@@ -3,7 +3,7 @@ import ./tray { Symmetry }
 
 pub const max_cookies = 100_000
 
-pub type Count = Int where 1 <= it <= u32.max_value()
+pub type Count = Size where it >= 1
 
 // So many cookies of one diameter, written as in 6x45.
 pub data Kind { count: Count, diameter: F64 }
@@ -16,10 +16,13 @@ pub Kind is FromText {
   misfit = "must be a count and a diameter, both above 0, as in 6x45"
 
   fn read(text: Str) -> Kind? {
-    (count, diameter_text) = text.cut('x')
+    (count_text, diameter_text) = text.cut('x')
     diameter = try (try diameter_text).to_float()
     if not (0.0 < diameter < F64.infinity()) { return none }
-    Kind { count: try Count.of(try count.to_int()), diameter }
+
+    // A count of any length is read, so that `Batch.new` can say that it's too many.
+    count = try count_text.trim_prefix("+").bytes.parse_size_clamped()
+    Kind { count: try Count.of(count), diameter }
   }
 }
 
@@ -59,7 +62,7 @@ pub fn Batch.new(kinds: [Kind], symmetry: Symmetry) -> Batch {
   }
 
   if kinds.is_empty() { fail Problem.no_cookies }
-  if kinds.sum(kind => Int(kind.count)) > max_cookies { fail Problem.too_many }
+  if kinds.sum(kind => i128(kind.count)) > max_cookies { fail Problem.too_many }
 
   var cookies = List<Size>(), center: Size? = none
   for at, kind in kinds {

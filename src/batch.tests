@@ -1,6 +1,7 @@
 fn kind(text: Str) -> Kind { Kind.read(text) else panic("not a kind") }
 
 expect Kind.read("6x45.5") == Kind { count: 6, diameter: 45.5 }
+expect Kind.read("+006x45") == Kind { count: 6, diameter: 45.0 }
 
 test "a kind needs a count and a diameter above 0" {
   expect Kind.read(
