@@ -183,6 +183,15 @@ test "when no cells pass the checks, nothing is drawn" with scenarios {
   })
 }
 
+const no_cells_found = "cookies: no way was found to cut this tray into these cookies, so try another --seed, or sizes that are closer together\n"
+
+test "an order that no seed can fill is told to try closer sizes" with scenarios {
+  with_tool(() => {
+    expect run_command("2x4577 1x1 -s 2") == CommandResult { exit_code: 1, stderr: no_cells_found }
+    expect run_command("2x457 1x1 -s 2").exit_code == 0
+  })
+}
+
 test "a picture that can't be saved is an error" with scenarios {
   with_tool(() => {
     expect run_command("2x40 -o missing/tray.svg").exit_code == 3
