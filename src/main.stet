@@ -95,6 +95,13 @@ fn design(options: Options) -> Design {
     fails Refusal { exit_code: 2, .. } and baking.bake never called
   }
 
+  // Whenever no cells are found, both remedies are suggested.
+  claim if baking.bake failed :not_found {
+    fails Refusal { exit_code: 1, message }
+      and message.contains("another --seed")
+      and message.contains("sizes that are closer")
+  }
+
   // There's a cell and a topping for each cookie that was ordered, and no others.
   claim if succeeds {
     identical(result.batch.kinds, options.kinds)
