@@ -27,7 +27,7 @@ pub type Baked {
 
 pub table Problem | message: Str {
   too_small       | "the smallest cookie is too small a part of the tray to draw"
-  not_found       | "no way was found to cut this tray into these cookies, but another --seed may find one"
+  not_found       | "no way was found to cut this tray into these cookies, so try another --seed, or sizes that are closer together"
 }
 
 // An area that isn't a number doesn't fit.

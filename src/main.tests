@@ -173,17 +173,14 @@ test "the help gives the limits" with scenarios {
   })
 }
 
+const no_cells_found = "cookies: no way was found to cut this tray into these cookies, so try another --seed, or sizes that are closer together\n"
+
 // Between two halves, the center cookie's cell would be a strip that's too thin to have corners.
 test "when no cells pass the checks, nothing is drawn" with scenarios {
   with_tool(() => {
-    expect run_command("1x1 2x50000 -s 2") == CommandResult {
-      exit_code: 1,
-      stderr: "cookies: no way was found to cut this tray into these cookies, but another --seed may find one\n",
-    }
+    expect run_command("1x1 2x50000 -s 2") == CommandResult { exit_code: 1, stderr: no_cells_found }
   })
 }
-
-const no_cells_found = "cookies: no way was found to cut this tray into these cookies, so try another --seed, or sizes that are closer together\n"
 
 test "an order that no seed can fill is told to try closer sizes" with scenarios {
   with_tool(() => {
