@@ -1,16 +1,7 @@
 # Notes
 
 ## Open questions
-- **What is a cookie's size?** The spec gives sizes, and also says that cells cover the tray. A size
-  is read as the diameter of the dough, and only the ratios count: a cookie twice as wide is assigned
-  four times the area, and all of them swell or shrink together to fill the tray.
-- **What if the counts or the tray don't have the symmetry?** The order is refused. The other choice
-  was to add or drop cookies, or to bend the symmetry, without being asked.
-- **Are toppings part of the symmetry?** Only where they can be. A cookie may touch its own turned
-  copy, and then keeping neighbors different comes first.
-- **Is one bad miss better than several slight ones?** It's taken to be: the search keeps the
-  arrangement with the fewest misses, then the one whose worst miss is least, then the roundest. So
-  `--tolerance` can change which you get. The other choice is to judge by the worst miss first.
+None.
 
 ## Rules that must always hold
 1. Before rounding, the cells cover the whole tray, and no two overlap.
@@ -27,6 +18,12 @@
 9. The limits make no difference to the picture or the report of an order that's within them.
 
 ## Other rules
+- Sizes are relative diameters: a cookie twice as wide is assigned four times the area, and all of them
+  swell or shrink together to fill the tray.
+- An order whose counts or tray don't suit its symmetry is refused. No cookie is added or dropped.
+- Differing neighbors come before symmetric toppings, as when a cookie touches its own turned copy.
+- The search keeps the arrangement with the fewest misses, then the one whose worst miss is least, then
+  the roundest. So `--tolerance` can change which you get.
 - A circle or an oval is a polygon of at least 180 sides, and areas are shares of that polygon.
 - The width of a polygon, a star or a flower is that of the circle through its tips. In an outline, y
   points down the page.
