@@ -4,7 +4,7 @@
 None.
 
 ## Rules that must always hold
-1. Before rounding, the cells cover the whole tray, and no two overlap.
+1. Before rounding, the cells cover the whole tray apart from any label, and no two overlap.
 2. Every cookie that I ordered gets exactly one cell, in one piece, and there are no others.
 3. Turning the tray by one step of its symmetry puts each cell on a cell of the same cookie size.
 4. Every cell that misses its share of the area by more than the tolerance is listed, and no other.
@@ -16,6 +16,8 @@ None.
    `--rings` 100, 500,000 rings in the picture, and `--rounds` 1000. That comes before any baking, with
    exit code 2 and one line on standard error, and nothing else is written. A merely slow order is taken.
 9. The limits make no difference to the picture or the report of an order that's within them.
+10. No cell, and no part of any cookie, is on the label, and none goes all the way around it.
+11. An order without a label gives the same picture and report as it did before there were labels.
 
 ## Other rules
 - Sizes are relative diameters: a cookie twice as wide is assigned four times the area, and all of them
@@ -47,4 +49,9 @@ None.
 - A cookie's dough is always in one piece. If the gap that's left around it would close a neck, it
   gets a thinner gap.
 - Every cookie has garnish, but a long, thin one may have just one piece.
+- With a label, the cookies' shares are shares of the tray less the label.
+- Cells that only face each other across the label aren't neighbors. Two that share edges on both
+  sides of it are one pair, with their lengths added.
+- A label that comes within a millionth of the tray's radius of its outline touches it, and is refused.
+- A typed label may be off its symmetry by 0.1% of its own radius, and not the tray's.
 - The tray's lip is drawn outside its outline, so the page is a little larger than the tray.
