@@ -107,6 +107,23 @@ pub fn is_simple(polygon: [Point], margin: F64) -> Bool {
   true
 }
 
+// Whether all of `inner` is inside `outer`, and more than `margin` from its edge.
+pub fn encloses(outer: [Point], inner: [Point], margin: F64) -> Bool {
+  for i, a in inner {
+    if not contains(outer, a) { return false }
+    b = next_corner(inner, i)
+    reach = Bounds.of([a, b]).grown(margin)
+    for j, c in outer {
+      d = next_corner(outer, j)
+      if not reach.meets(Bounds { low: c.min(d), high: c.max(d) }) { continue }
+      if min(distance_to_segment(a, c, d), distance_to_segment(c, a, b)) <= margin { return false }
+      if is_across(a, b, c, d) and is_across(c, d, a, b) { return false }
+    }
+  }
+
+  true
+}
+
 // An upright rectangle.
 pub data Bounds { low: Point, high: Point }
 

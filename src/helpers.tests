@@ -2,7 +2,7 @@ import random
 import ./baking
 import ./batch { Batch, Kind }
 import ./geometry { Polygon, direction }
-import ./tray { Symmetry, Tray }
+import ./tray { Place, Symmetry, Tray }
 
 // Reads an order such as "6x40 12x25".
 pub fn kinds(text: Str) -> List<Kind> {
@@ -10,6 +10,16 @@ pub fn kinds(text: Str) -> List<Kind> {
 }
 
 pub fn order(text: Str, symmetry: Symmetry) -> Batch { Batch.new(kinds(text), symmetry) }
+
+// With no `place`, the label is in the center.
+pub fn labeled(shape: Str, label: Str, place: Str = "", symmetry: Symmetry = 1) -> Tray {
+  var tray = Tray.read(shape, symmetry)
+  tray.set_label(
+    label,
+    if place == "" { none } else { Place.read(place) else panic("not a place") },
+  )
+  tray
+}
 
 pub type Corners = Int where 4 <= it <= 14
 

@@ -1,5 +1,6 @@
-// The tray's outline: reading it, and checking that it has the symmetry that was asked for.
-import ./geometry { Point, Polygon, direction, distance, point }
+// The outlines of the tray and its label: reading them, and checking that they have the symmetry
+// that was asked for.
+import ./geometry { Bounds, Point, Polygon, direction, distance, point }
 
 // How many times the pattern repeats around the center.
 pub type Symmetry = Int where 1 <= it <= 360
@@ -18,6 +19,7 @@ pub type Tray {
   pub readonly outline: Polygon,
   pub readonly symmetry: Symmetry,
   pub readonly radius_mm: F64,
+  pub readonly label: Polygon? = none,  // The place that's kept clear of cookies.
 }
 
 pub table Problem | message: Str {
@@ -27,6 +29,7 @@ pub table Problem | message: Str {
   bad_corner      | "a corner has to be two numbers, as in 10,-25.5"
   not_simple      | "the outline has to enclose an area, without crossing or touching itself"
   not_symmetric   | "the outline doesn't have that symmetry"
+  not_inside      | "it has to be wholly inside the tray, without touching the tray's outline"
 }
 
 pub fn Tray.read(description: Str, symmetry: Symmetry) -> Tray {
@@ -40,7 +43,37 @@ pub fn Tray.read(description: Str, symmetry: Symmetry) -> Tray {
   Tray { outline: exact, symmetry, radius_mm }
 }
 
-pub fn Tray.area(self) -> F64 { geometry.area(@outline) }
+// Millimeters right of the tray's leftmost point and below its topmost, written as in 200,40.
+pub data Place { mm: Point }
+
+pub Place is Shown {
+  fn text(self) -> Text { "{@mm.x},{@mm.y}" }
+}
+
+pub Place is FromText {
+  misfit = "must be two finite numbers, as in 200,40"
+
+  fn read(text: Str) -> Place? {
+    Place { mm: read_corner(text) catch _ { return none } }
+  }
+}
+
+// Puts the label's center of mass at `place`, or else on the tray's.
+pub fn Tray.set_label(edit self, description: Str, place: Place?) {
+  require place is none or @symmetry == 1
+
+  shape = Tray.read(description, @symmetry)
+  center =
+    place.map(at => Bounds.of(@outline).low + at.mm * (1.0 / @radius_mm)) else geometry.origin
+  label = shape.outline.map(corner => center + corner * (shape.radius_mm / @radius_mm))
+  if not geometry.encloses(@outline, label, 10.0 * precision) { fail Problem.not_inside }
+  @label = label
+}
+
+// The area that the cookies share, which leaves out the label.
+pub fn Tray.area(self) -> F64 {
+  geometry.area(@outline) - if @label is some(label) { geometry.area(label) } else { 0.0 }
+}
 
 pub fn Tray.square_mm(self, area: F64) -> F64 { area * @radius_mm * @radius_mm }
 
