@@ -28,7 +28,11 @@ pub fn stitch(layout: Layout) -> Mesh? {
   }
 
   var cells = List<List<Size>>()
-  for own in pieces { cells.push(try tiling.outer_loop(own)) }
+  for own in pieces {
+    [corners] = (try tiling.boundary(own)) else return none
+    cells.push(corners)
+  }
+
   Mesh { points, cells }
 }
 

@@ -21,11 +21,9 @@ pub fn Tiling.checked(mesh: Mesh, tray: Tray, batch: Batch) -> Tiling? {
     identical(tiling.polygons, mesh.cells.map(corners => mesh.polygon(corners)))
   }
 
-  claim if result is some(tiling) {
-    covers(mesh, tray.outline) and is_symmetric(tiling.polygons, batch)
-  }
+  claim if result is some(tiling) { covers(mesh, tray) and is_symmetric(tiling.polygons, batch) }
 
-  if mesh.cells.size != batch.size() or not covers(mesh, tray.outline) { return none }
+  if mesh.cells.size != batch.size() or not covers(mesh, tray) { return none }
   polygons = mesh.cells.map(corners => mesh.polygon(corners))
   if not is_symmetric(polygons, batch) { return none }
   Tiling { polygons, borders: borders(mesh) }
@@ -34,16 +32,22 @@ pub fn Tiling.checked(mesh: Mesh, tray: Tray, batch: Batch) -> Tiling? {
 fn Mesh.polygon(self, corners: [Size]) -> Polygon { corners.map(corner => @points[corner]) }
 
 // A simple polygon winds once around each point inside it, and around no other. An edge that two
-// cells follow in opposite directions cancels out. So if all that's left is the tray's outline,
-// then each point of the tray is in exactly one cell, and no cell reaches outside.
-fn covers(mesh: Mesh, outline: [Point]) -> Bool {
+// cells follow in opposite directions cancels out. So if all that's left is the tray's outline, and
+// the label's in reverse, then each point between those is in exactly one cell, and no cell reaches
+// beyond them. Nor does a cell go around the label, since a simple polygon has no hole.
+fn covers(mesh: Mesh, tray: Tray) -> Bool {
   for corners in mesh.cells {
     polygon = mesh.polygon(corners)
     if not (geometry.area(polygon) > 0.0 and geometry.is_simple(polygon, 0.0)) { return false }
   }
 
-  rim = outer_loop(mesh.cells) else return false
-  follows(mesh.polygon(rim), outline)
+  loops = boundary(mesh.cells) else return false
+  rims = loops.map(corners => mesh.polygon(corners)).sorted_by(rim => -geometry.area(rim))
+  match tray.label {
+    none => rims is [outer] and follows(outer, tray.outline)
+    some(label) =>
+      rims is [outer, inner] and follows(outer, tray.outline) and follows(inner.reversed(), label)
+  }
 }
 
 // Whether `rim` goes once around the outline, through each of its corners in order.
@@ -95,8 +99,9 @@ pub fn edge_owners(loops: [List<Size>]) -> Map<Edge, Size> {
   owners
 }
 
-// Cancels the edges that are followed in both directions. Returns the rest, if they make one loop.
-pub fn outer_loop(loops: [List<Size>]) -> List<Size>? {
+// Cancels the edges that are followed in both directions. Returns the loops that the rest make,
+// unless those touch.
+pub fn boundary(loops: [List<Size>]) -> List<List<Size>>? {
   var uses = Map<Edge, Int>()
   for corners in loops {
     for edge in edges(corners) { uses.increment(edge) }
@@ -110,13 +115,18 @@ pub fn outer_loop(loops: [List<Size>]) -> List<Size>? {
     successors[from] = to
   }
 
-  var corners = List<Size>(), at = try successors.keys().first()
-  while successors.swap_remove(at) is some(next) {
-    corners.push(at)
-    at = next
+  var found = List<List<Size>>()
+  for start in successors.keys() {
+    var corners = List<Size>(), at = start
+    while successors.swap_remove(at) is some(next) {
+      corners.push(at)
+      at = next
+    }
+
+    if not corners.is_empty() { found.push(corners) }
   }
 
-  if successors.is_empty() { corners } else { none }
+  found
 }
 
 fn borders(mesh: Mesh) -> List<Border> {

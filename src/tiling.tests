@@ -82,3 +82,51 @@ test "cells whose corners are symmetric, but not their edges, are refused" {
   expect Tiling.checked(mesh, Tray.read("rectangle:2x2", 1), helpers.order("2x1", 1)) is not none
   expect Tiling.checked(mesh, Tray.read("rectangle:2x2", 2), helpers.order("2x1", 2)) is none
 }
+
+// Checks cells on a square tray, whose label has the corners 5, 6, 10 and 9:
+//    0  1  2  3
+//    4  5  6  7
+//    8  9 10 11
+//   12 13 14 15
+fn around_label(cells: [List<Size>], label: Str = "rectangle:1x1") -> Tiling? {
+  tray = if label == "" {
+    Tray.read("rectangle:3x3", 1)
+  } else {
+    helpers.labeled("rectangle:3x3", label)
+  }
+
+  points = List.filled_by(16, i => {
+    geometry.point(F64(i % 4) - 1.5, F64(i / 4) - 1.5) * (1.0 / tray.radius_mm)
+  })
+
+  Tiling.checked(Mesh { points, cells }, tray, helpers.order("{cells.size}x1", 1))
+}
+
+fn frame() -> List<List<Size>> {
+  [[0, 3, 6, 5], [3, 15, 10, 6], [15, 12, 9, 10], [12, 0, 5, 9]]
+}
+
+test "cells that only face each other across the label have no border" {
+  tiling = around_label(frame()) else panic("refused")
+  expect tiling.borders.map(border => (border.a, border.b)) == [(0, 1), (0, 3), (1, 2), (2, 3)]
+}
+
+test "cells that meet on both sides of the label have one border, with both lengths" {
+  tiling = around_label([[0, 3, 15, 10, 6, 5], [15, 12, 0, 5, 9, 10]]) else panic("refused")
+  expect tiling.borders is [border] and (border.length - 4.0 / 3.0).abs() < 1e-12
+}
+
+test "a cell that's on any of the label is refused" {
+  expect around_label([[0, 3, 15], [15, 12, 0]]) is none
+  expect around_label(frame() + [[5, 6, 10]]) is none
+}
+
+test "a hole that isn't just the label is refused" {
+  expect around_label(frame(), each("", "rectangle:1x0.99", "rectangle:1x1.01")) is none
+  expect around_label(frame()[..3]) is none
+}
+
+test "a cell that goes all the way around the label is refused" {
+  expect around_label([[0, 1, 4], [1, 3, 15, 12, 4, 1, 5, 9, 10, 6, 5]]) is none
+  expect around_label([[0, 1, 5, 4], [1, 3, 15, 12, 4, 5, 9, 10, 6, 5]]) is none
+}
