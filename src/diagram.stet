@@ -1,6 +1,6 @@
 // Builds the weighted cell of any site. Together the cells are a power diagram, cut to the tray.
 import ./cell { Cell, Site }
-import ./geometry { Bounds, Point }
+import ./geometry { Bounds, Point, Polygon }
 
 const leaf_size = 6
 
@@ -42,8 +42,8 @@ fn Diagram.add_node(edit self, from: Size, to: Size) -> Size {
   node
 }
 
-pub fn Diagram.cell(self, cookie: Size, outline: [Point]) -> Cell {
-  var found = Cell.whole(outline)
+pub fn Diagram.cell(self, cookie: Size, outline: [Point], label: Polygon? = none) -> Cell {
+  var found = Cell.whole(outline, label)
   @cut_by_node(edit found, cookie, @nodes[0])
   found
 }

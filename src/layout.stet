@@ -42,8 +42,10 @@ pub fn Layout.new(tray: Tray, batch: Batch, disks: [Site]) -> Layout {
 
 fn State.new(tray: Tray, batch: Batch, take sites: List<Site>) -> State {
   diagram = Diagram.new(List.filled_by(batch.size(), cookie => site_of(cookie, batch, sites)))
-  cells =
-    parallel.filled_by(sites.size, orbit => diagram.cell(orbit * batch.symmetry, tray.outline))
+  cells = parallel.filled_by(
+    sites.size,
+    orbit => diagram.cell(orbit * batch.symmetry, tray.outline, tray.label),
+  )
   areas = cells.map(found => found.area())
   State { sites, cells, areas }
 }

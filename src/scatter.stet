@@ -21,7 +21,7 @@ pub fn scatter(tray: Tray, batch: Batch, edit rng: random.Rng) -> List<Site> {
   var order = List.filled_by(sites.size, orbit => orbit)
   order.sort_by(orbit => (not batch.is_center(orbit), -sites[orbit].weight))
 
-  spots = Spots.new(tray.outline)
+  spots = Spots.new(tray.rims())
   var placed = Placed { bucket_width: 2.0 * (tray.area() / F64(batch.size())).sqrt() }
   for orbit in order {
     radius = sites[orbit].weight.sqrt()
@@ -53,6 +53,7 @@ fn roomy_spot(
     center = spots.pick(edit rng)
     var room =
       min(placed.room(Disk { center, radius }), geometry.distance_to_edge(tray.outline, center))
+    if tray.label is some(label) { room = min(room, geometry.distance_to_edge(label, center)) }
     if tray.symmetry > 1 {
       room = min(room, distance(center, center.rotate(direction(1, tray.symmetry))) / 2.0)
     }

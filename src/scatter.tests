@@ -19,6 +19,15 @@ test "a hair of a tray is filled as quickly when it's slanted" {
   expect sites.all(site => geometry.contains(tray.outline, site.center))
 }
 
+// The hairline ring fails by running out of steps.
+test "no disk is centered on the label, however little of the tray it leaves" {
+  tray = helpers.labeled("polygon:6:300", "polygon:6:{each(200.0, 299.999)}")
+  var rng = random.new(1)
+  for site in scatter(tray, helpers.order("200x1", 1), edit rng) {
+    expect tray.rims().map(rim => geometry.contains(rim, site.center)) == [true, false]
+  }
+}
+
 type Zeros = Int where 1 <= it <= 5
 
 test "disks are spread over both arms of a letter L, however thin or turned" (

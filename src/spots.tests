@@ -6,7 +6,7 @@ test "points from a polygon's triangles are inside it, and balance on its center
 ) {
   var rng = random.new(seed), sum = geometry.origin
   polygon = helpers.jagged(corners, edit rng)
-  triangles = triangles_of(polygon)
+  triangles = triangles_of([polygon])
   expect (triangles[triangles.size - 1].area_so_far - geometry.area(polygon)).abs() < 1e-12
 
   spots = Spots.triangles(triangles)

@@ -70,10 +70,13 @@ pub fn Tray.set_label(edit self, description: Str, place: Place?) {
   @label = label
 }
 
-// The area that the cookies share, which leaves out the label.
-pub fn Tray.area(self) -> F64 {
-  geometry.area(@outline) - if @label is some(label) { geometry.area(label) } else { 0.0 }
+// The outlines that the cookies lie between. Each has them on its left.
+pub fn Tray.rims(self) -> List<Polygon> {
+  if @label is some(label) { [@outline, label.reversed()] } else { [@outline] }
 }
+
+// The area that the cookies share, which leaves out the label.
+pub fn Tray.area(self) -> F64 { @rims().sum(rim => geometry.area(rim)) }
 
 pub fn Tray.square_mm(self, area: F64) -> F64 { area * @radius_mm * @radius_mm }
 
