@@ -16,8 +16,9 @@ pub data Drawing {
   page: Bounds,
   grain: F64,  // The SVG's numbers are rounded to this.
   tray: Polygon = [],
-  cells: List<Polygon> = [],         // These are only there with --guides.
-  labels: List<(Text, Point)> = [],  // And so are these.
+  label: Polygon = [],
+  cells: List<Polygon> = [],          // These are only there with --guides.
+  numbers: List<(Text, Point)> = [],  // And so are these.
   cookies: List<DrawnCookie> = [],
 }
 
@@ -39,13 +40,17 @@ pub fn Drawing.read(svg: Str) -> Drawing {
     } else if line.starts_with(`<path id="tray"`) {
       expect drawing.cookies.is_empty()  // The tray would hide any that were painted before it.
       drawing.tray = read_polygon(line, unit)
+    } else if line.starts_with(`<path id="label"`) {
+      expect drawing.label.is_empty() and not drawing.tray.is_empty()
+      expect attribute(line, "fill") == "#fff8e7" and attribute(line, "stroke") == ""
+      drawing.label = read_polygon(line, unit)
     } else if line.starts_with(`<path id="cell-`) {
       expect attribute(line, "id") == "cell-{drawing.cells.size + 1}"
       drawing.cells.push(read_polygon(line, unit))
     } else if line.starts_with("<text ") {
-      (_, some(label)) = line.trim_suffix("</text>").cut('>') else panic("not a label")
+      (_, some(digits)) = line.trim_suffix("</text>").cut('>') else panic("not a cell's number")
       place = point(number(attribute(line, "x")), number(attribute(line, "y")))
-      drawing.labels.push((label, place * unit))
+      drawing.numbers.push((digits, place * unit))
     }
   }
 

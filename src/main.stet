@@ -6,7 +6,7 @@ import ./batch { Batch, Kind, max_cookies }
 import ./picture
 import ./report
 import ./toppings { Choice, Menu }
-import ./tray { Symmetry, Tray }
+import ./tray { Place, Symmetry, Tray }
 
 const max_total_rings = 500_000
 
@@ -23,6 +23,10 @@ data Options {
   // in mm: circle:W, oval:WxH, rectangle:WxH, polygon:SIDES:W, star:POINTS:W, flower:PETALS:W,
   // heart:W or 'outline:X,Y X,Y ...'
   tray: Text = "circle:300",
+  label: Text? = none,  // leave a clear place for a label, of any shape that --tray takes
+  // put the label's center X mm right of the tray's leftmost point and Y mm below its topmost,
+  // instead of on the tray's center
+  label_at: Place? = none,
   symmetry: Symmetry = 1,        // how many times the pattern repeats around the center
   toppings: Menu = Menu.full(),  // the toppings to choose from
   tolerance: Percent = 1.0,      // how far a cell's area may be from its share
@@ -37,6 +41,8 @@ data Options {
 Options is cli.Cli {
   kinds as "COOKIES",
   tray as "-t --tray SHAPE",
+  label as "--label SHAPE",
+  label_at as "--label-at X,Y",
   symmetry as "-s --symmetry",
   toppings as "--toppings LIST",
   tolerance as "--tolerance PERCENT",
@@ -86,6 +92,27 @@ fn Options.batch(self) -> Batch {
   batch
 }
 
+// Why a label can't go with the rest of the order, whatever its shape.
+fn Options.label_clash(self, batch: Batch) -> Text? {
+  if @label is none {
+    return if @label_at is none { none } else { "--label-at needs a --label" }
+  }
+
+  if @label_at is not none and @symmetry > 1 {
+    return "--label-at can't be used with a symmetry above 1, which keeps the label in the center"
+  }
+
+  if batch.size() == 1 {
+    return "--label needs at least two cookies, since one would go all the way around it"
+  }
+
+  if batch.is_center(batch.orbit_count() - 1) {
+    return "--label leaves no room for a cookie in the center, so each count has to be a multiple of {@symmetry}"
+  }
+
+  none
+}
+
 // All that's worked out before anything is drawn or reported.
 data Design { tray: Tray, batch: Batch, baked: Baked, choice: Choice }
 
@@ -128,11 +155,18 @@ fn design(options: Options) -> Design {
   claim if succeeds { result.choice.is_from(options.toppings) }
   claim if succeeds { result.choice.lists_matches_on(result.baked.tiling.borders) }
 
-  tray = Tray.read(options.tray, options.symmetry) catch problem {
+  var tray = Tray.read(options.tray, options.symmetry) catch problem {
     fail Refusal { exit_code: 2, message: "--tray: {problem.message}" }
   }
 
   batch = options.batch()
+  if options.label_clash(batch) is some(message) { fail Refusal { exit_code: 2, message } }
+  if options.label is some(shape) {
+    tray.set_label(shape, options.label_at) catch problem {
+      fail Refusal { exit_code: 2, message: "--label: {problem.message}" }
+    }
+  }
+
   settings = baking.Settings {
     seed: options.seed,
     rounds: options.rounds,
@@ -159,10 +193,11 @@ fn Design.svg(self, options: Options) -> Text {
 }
 
 fn Design.report(self, options: Options) -> List<Text> {
-  claim result.size == 2 + @baked.misses.size + @choice.matches.size
+  claim result.size == 2 + @baked.misses.size + @choice.matches.size + Int(@tray.label is not none)
 
   report.areas(@baked, @tray, @batch, options.tolerance)
     + report.matches(@choice, @baked.tiling.borders, @tray)
+    + report.label(@tray)
 }
 
 fn main() -> u8 {

@@ -677,15 +677,15 @@ test "the picture bears out the report at any scale and tolerance" (
 test "the guides number the cells as the report does" with scenarios {
   with_tool(() => {
     (drawn, _) = designed("4x60 9x30 -s 3")
-    expect drawn.labels.size == 13
-    for (label, place) in drawn.labels { expect drawn.cells_at(place) == [cell_named(label)] }
+    expect drawn.numbers.size == 13
+    for (digits, place) in drawn.numbers { expect drawn.cells_at(place) == [cell_named(digits)] }
   })
 }
 
 test "a cell that bends around a notch has its number inside it" with scenarios {
   with_tool(() => {
     (drawn, _) = designed("1x59 1x12 -t 'outline:0,0 7,0 7,6 4,6 4,2 3,2 3,6 0,6' --seed 49")
-    for (label, place) in drawn.labels { expect drawn.cells_at(place) == [cell_named(label)] }
+    for (digits, place) in drawn.numbers { expect drawn.cells_at(place) == [cell_named(digits)] }
   })
 }
 
@@ -694,9 +694,9 @@ test "each cell's number is well inside it, whatever its shape" (count: Orbits, 
   set_time_limit(120s)
   with_tool(() => {
     (drawn, _) = designed("{count}x40 -t '{helpers.icicles(seed)}' --rounds 2")
-    expect drawn.labels.size == count
-    for (label, place) in drawn.labels {
-      cell = drawn.cells[cell_named(label)]
+    expect drawn.numbers.size == count
+    for (digits, place) in drawn.numbers {
+      cell = drawn.cells[cell_named(digits)]
       expect holds_disk(cell, place, 0.4 * geometry.area(cell) / geometry.perimeter(cell))
     }
   })
@@ -726,5 +726,119 @@ test "cookies fill their cells, and are mostly iced" (job: Job, rounding: Roundi
       expect cookie.layers[0].area() > 0.55 * geometry.area(drawn.cells[at])
       expect cookie.layers[2].area() > 0.4 * cookie.layers[0].area()
     }
+  })
+}
+
+// The cells cover just the tray less the label, and each cookie is whole and in its own cell.
+fn expect_cookies_around_label(drawn: Drawing, rings: Size = 2) {
+  expect_cookies_in_their_cells(drawn, rings)
+  expect geometry.area(drawn.label) > 0.0
+  covered = drawn.cells.sum(cell => geometry.area(cell)) + geometry.area(drawn.label)
+  blur = (geometry.perimeter(drawn.tray) + geometry.perimeter(drawn.label)) * drawn.grain
+  expect (covered - geometry.area(drawn.tray)).abs() < blur
+
+  var rng = random.new(1)
+  for bounds in [drawn.page, Bounds.of(drawn.label)] {
+    for _ in 0..50 {
+      p = bounds.at(rng.float(), rng.float())
+      if drawn.cells.any(cell => geometry.distance_to_edge(cell, p) < 2.0 * drawn.grain) {
+        continue
+      }
+
+      is_dough = geometry.contains(drawn.tray, p) and not geometry.contains(drawn.label, p)
+      expect drawn.cells_at(p).size == Int(is_dough)
+    }
+  }
+}
+
+// The label's center of mass is `x` and `y` from the corner of the tray's box.
+table Boxed | order: Str                                 | x: F64                      | y: F64 | width: F64 | percent: Str {
+  lid       | "6x60 14x35 20x20 -t rectangle:240x160 --label rectangle:120x48" | 120.0 | 80.0   | 120.0      | "15.0"
+  tin       | "6x60 24x35 30x20 -s 6 --label circle:110" | 150.0                       | 150.0  | 110.0      | "13.4"
+  ell       | "5x50 14x30 -t 'outline:-100,-100 -20,-100 -20,20 100,20 100,100 -100,100' --label heart:40 --label-at 140,160" | 140.0 | 160.0 | 40.0 | "3.8"
+  three     | "3x40 -s 3 --label polygon:6:100 --toppings lemon,vanilla" | 150.0       | 150.0  | 86.6       | "9.2"
+}
+
+test "the label is drawn where it was ordered, with every cookie whole around it" with scenarios {
+  set_time_limit(120s)
+  box = each(Boxed.all)
+  with_tool(() => {
+    (drawn, lines) = designed(box.order)
+    expect lines[0].ends_with("all within 1% of their areas")
+    expect lines.last() == "the label takes {box.percent}% of the tray"
+
+    place = geometry.centroid(drawn.label) - Bounds.of(drawn.tray).low
+    bounds = Bounds.of(drawn.label)
+    expect distance(place, point(box.x, box.y)) < 0.01
+    expect (bounds.high.x - bounds.low.x - box.width).abs() < 0.01
+    expect_cookies_around_label(drawn)
+  })
+}
+
+test "a label doesn't change the page or the tray" with scenarios {
+  with_tool(() => {
+    (plain, _) = designed("4x40 -t heart:200 --rounds 2")
+    (labeled, _) = designed("4x40 -t heart:200 --rounds 2 --label polygon:4:110")
+    expect plain.label == [] and plain.page == labeled.page and plain.tray == labeled.tray
+  })
+}
+
+test "neighbors are those that share an edge beside the label" with scenarios {
+  with_tool(() => {
+    expect designed("2x40 -s 2 --label circle:100 --toppings lemon").1[1..] == [
+      "1 pair of neighbors has the same topping, which is unavoidable:",
+      "  cells 1 and 2 are both lemon, along 199.97 mm",
+      "the label takes 11.1% of the tray",
+    ]
+    expect designed(Boxed.three.order).1[1].ends_with("which is unavoidable:")
+    (_, lines) = designed("4x40 --label polygon:8:200 --toppings lemon")
+    expect listed_matches(lines).size == 4
+  })
+}
+
+const label_is_outside =
+  "--label: it has to be wholly inside the tray, without touching the tray's outline"
+
+test "a label that can't be had is refused, and nothing is written" with scenarios {
+  out = each("", "-o old.svg", "-o new.svg")
+  slotted = "outline:0,0 80,0 80,120 120,120 120,0 200,0 200,200 0,200"
+  bad_place = "--label-at must be two finite numbers, as in 200,40 (see --help)"
+  with_tool(() => {
+    for (order, message) in [
+      ("6x40 --label circle:0", "--label: a length has to be a number above 0"),
+      ("6x40 --label circle:9 --label-at 150", bad_place),
+      ("6x40 --label circle:9 --label-at 150,nan", bad_place),
+      ("6x40 --label-at 150,150", "--label-at needs a --label"),
+      ("6x40 --label circle:300", label_is_outside),
+      ("6x40 --label circle:9 --label-at -20,150", label_is_outside),
+      ("20x30 -t '{slotted}' --label rectangle:120x30 --label-at 100,60", label_is_outside),
+      (
+        "1x40 --label circle:9",
+        "--label needs at least two cookies, since one would go all the way around it",
+      ),
+      (
+        "6x60 24x35 30x20 -s 6 --label rectangle:120x48",
+        "--label: the outline doesn't have that symmetry",
+      ),
+      (
+        "6x40 -s 2 --label circle:9 --label-at 150,150",
+        "--label-at can't be used with a symmetry above 1, which keeps the label in the center",
+      ),
+      (
+        "7x60 24x35 30x20 -s 6 --label circle:110",
+        "--label leaves no room for a cookie in the center, so each count has to be a multiple of 6",
+      ),
+    ] {
+      expect run_command("{order} {out}") == refused(message)
+    }
+
+    expect read_file("old.svg") == "an older picture" and read_file("new.svg") is none
+  })
+}
+
+test "the help gives the label's options" with scenarios {
+  with_tool(() => {
+    help = run_command("--help").stdout
+    expect help.contains("--label SHAPE") and help.contains("--label-at X,Y")
   })
 }

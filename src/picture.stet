@@ -17,7 +17,7 @@ const lip = 0.03
 pub data Style { roundness: Roundness, rings: Size, has_guides: Bool, tolerance: F64 }
 
 pub fn draw(tray: Tray, tiling: Tiling, toppings: [Topping], style: Style) -> Text {
-  pen = pen_for(tiling, style)
+  pen = pen_for(tray, tiling, style)
   usual_width = (tray.area() / F64(toppings.size)).sqrt()
   cookies = parallel.filled_by(toppings.size, i => Cookie.new(tiling.polygons[i], style.roundness))
   groups = parallel.filled_by(cookies.size, i => {
@@ -42,7 +42,7 @@ pub fn draw(tray: Tray, tiling: Tiling, toppings: [Topping], style: Style) -> Te
     (pen.millimeters(size.x, tray.radius_mm), pen.millimeters(size.y, tray.radius_mm))
   document: Html = """
     <svg xmlns="http://www.w3.org/2000/svg" width="{width}" height="{height}" viewBox="{pen.pair(page.low)} {pen.pair(size)}" stroke-linejoin="round" stroke-linecap="round">
-    {garnish.shapes}{draw_tray(pen, tray)}{groups}{guides}</svg>
+    {garnish.shapes}{draw_tray(pen, tray)}{draw_label(pen, tray)}{groups}{guides}</svg>
 
     """
   document.xml()
@@ -50,14 +50,13 @@ pub fn draw(tray: Tray, tiling: Tiling, toppings: [Topping], style: Style) -> Te
 
 // Moving a cell's edge by some part of its thickness changes its area by that part. So this pen
 // can't move an area by a tenth of the tolerance, or an edge by a tenth of a ring's width.
-fn pen_for(tiling: Tiling, style: Style) -> Pen {
-  var thinnest = F64.infinity()
-  for cell in tiling.polygons {
-    thinnest = min(thinnest, geometry.area(cell) / geometry.perimeter(cell))
-  }
-
+fn pen_for(tray: Tray, tiling: Tiling, style: Style) -> Pen {
+  var thinnest = tray.label.map(label => thickness(label)) else F64.infinity()
+  for cell in tiling.polygons { thinnest = min(thinnest, thickness(cell)) }
   Pen.new(thinnest * min(style.tolerance, icing.ring_width(style.rings)) / 10.0)
 }
+
+fn thickness(polygon: [Point]) -> F64 { geometry.area(polygon) / geometry.perimeter(polygon) }
 
 fn group(cookie: Int, topping: Topping, layers: Html) -> Html {
   """
@@ -76,12 +75,20 @@ fn draw_tray(pen: Pen, tray: Tray) -> Html {
     """
 }
 
+fn draw_label(pen: Pen, tray: Tray) -> Html {
+  label = tray.label else return ""
+  """
+    <path id="label" d="{pen.polygon_path(label)}" fill="#fff8e7"/>
+
+    """
+}
+
 // The cells as they were before rounding, with the numbers that the report uses.
 fn draw_guides(pen: Pen, cookies: [Cookie]) -> Html {
   var guides = List<Html>()
   for i, cookie in cookies {
     width = geometry.area(cookie.cell).sqrt()
-    middle = label_place(cookie)
+    middle = number_place(cookie)
     guides.push("""
       <path id="cell-{i + 1}" d="{pen.polygon_path(cookie.cell)}" fill="none" stroke="#00b4ff" stroke-width="{pen.length(width / 60.0)}"/>
       <text x="{pen.length(middle.x)}" y="{pen.length(middle.y)}" font-size="{pen.length(width / 3.0)}" stroke="#fff" stroke-width="{pen.length(width / 16.0)}">{i + 1}</text>
@@ -97,7 +104,7 @@ fn draw_guides(pen: Pen, cookies: [Cookie]) -> Html {
 }
 
 // The center of mass of a bent cell may be near its edge, or off it altogether.
-fn label_place(cookie: Cookie) -> Point {
+fn number_place(cookie: Cookie) -> Point {
   center = geometry.centroid(cookie.cell)
   is_deep = geometry.distance_to_edge(cookie.cell, center) > cookie.depth / 2.0
   if is_deep and geometry.contains(cookie.cell, center) { center } else { cookie.deep_point() }

@@ -2,6 +2,7 @@
 import ./baking { Baked }
 import ./batch { Batch }
 import ./decimals
+import ./geometry
 import ./tiling { Border }
 import ./toppings { Choice }
 import ./tray { Tray }
@@ -73,4 +74,11 @@ fn match_line(pair: (Size, Size), choice: Choice, lengths: Map<(Size, Size), F64
   length = lengths.get(pair) else panic("a match is on a border")
   shown = if length < 0.01 { "under 0.01" } else { length.to_fixed(2) }
   "  cells {a + 1} and {b + 1} are both {choice.toppings[a].name}, along {shown} mm"
+}
+
+// There's no line unless there's a label.
+pub fn label(tray: Tray) -> List<Text> {
+  corners = tray.label else return []
+  percent = 100.0 * geometry.area(corners) / geometry.area(tray.outline)
+  ["the label takes {percent.to_fixed(1)}% of the tray"]
 }
