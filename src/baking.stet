@@ -7,6 +7,7 @@ import ./scatter
 import ./stitch
 import ./tiling { Tiling }
 import ./tray { Tray, precision }
+import ./wedge
 
 // How many scatterings are tried before settling for one with misses, or giving up.
 const max_starts = 8
@@ -108,14 +109,20 @@ pub fn bake(tray: Tray, batch: Batch, settings: Settings) -> Baked {
 }
 
 // Balances the areas, and offers each tiling that results to `best`. One pass is enough unless
-// scraps change hands.
+// scraps or a wedge change hands.
 fn finish(edit layout: Layout, targets: [F64], settings: Settings, edit best: Baked?) {
   proved require if best is some(kept) { kept.is_measured_against(targets, settings.tolerance) }
   claim if best is some(kept) { kept.is_measured_against(targets, settings.tolerance) }
 
+  // A wedge stays with one cookie from pass to pass, or else the aims would never settle.
+  var wedge_owner: Size? = none
   for _ in 0..=settings.rounds {
     layout.balance(settings.tolerance / 2.0, settings.rounds)
-    mesh = stitch.stitch(layout) else return
+    var mesh = stitch.stitch(layout) else return
+    if layout.enclosed_label() is some(label) {
+      wedge_owner = wedge.open(edit mesh, label, targets, wedge_owner)
+    }
+
     tiling = Tiling.checked(mesh, layout.tray, layout.batch) else return
     found = measure(tiling, targets, settings.tolerance)
     keep_better(edit best, found)

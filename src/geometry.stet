@@ -63,6 +63,27 @@ pub fn contains(polygon: [Point], p: Point) -> Bool {
   is_inside
 }
 
+// Each edge that crosses the line through `p`, and where, in order along `heading`.
+pub fn crossings(polygon: [Point], p: Point, heading: Point) -> List<(Int, Point)> {
+  var found = List<(Int, Point)>()
+  for i, a in polygon {
+    b = next_corner(polygon, i)
+    (side_a, side_b) = (heading.cross(a - p), heading.cross(b - p))
+    if (side_a > 0.0) != (side_b > 0.0) { found.push((i, a.mix(b, side_a / (side_a - side_b)))) }
+  }
+
+  found.sorted_by(((_, at)) => heading.dot(at - p))
+}
+
+// The middle of the polygon's widest stretch that's level with its center of mass, which may itself
+// be outside. This is none if rounding has left the polygon no area.
+pub fn inner_point(polygon: [Point]) -> Point? {
+  ends = crossings(polygon, centroid(polygon), point(1.0, 0.0)).map(((_, at)) => at)
+  stretches = List.filled_by(ends.size / 2, i => (ends[2 * i], ends[2 * i + 1]))
+  (left, right) = try stretches.max_by(((a, b)) => b.x - a.x)
+  left.mix(right, 0.5)
+}
+
 pub fn nearest_on_segment(p: Point, a: Point, b: Point) -> Point {
   along = (p - a).dot(b - a)
   if along <= 0.0 { return a }

@@ -22,3 +22,9 @@ test "a polygon that crosses, touches or doubles back on itself isn't simple" {
   expect not is_simple(shape([(0, 0), (4, 0), (2, 0), (2, 2)]), 0.0)
   expect not is_simple(shape([(0, 0), (4, 0)]), 0.0)
 }
+
+test "the inner point of a letter U is in its wider arm" {
+  letter_u = shape([(0, 0), (9, 0), (9, 9), (7, 9), (7, 1), (1, 1), (1, 9), (0, 9)])
+  expect not contains(letter_u, centroid(letter_u)) and inner_point(letter_u)?.x == 8.0
+  expect inner_point(shape([(1, 1), (1, 1), (1, 1)])) is none
+}

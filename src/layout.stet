@@ -6,7 +6,7 @@ import ./batch { Batch }
 import ./cell { Cell, Piece, Site }
 import ./diagram { Diagram }
 import ./flow
-import ./geometry { Point, direction, distance }
+import ./geometry { Point, Polygon, direction, distance }
 import ./tray { Tray }
 
 // A step that does harm is halved, up to this many times.
@@ -62,6 +62,11 @@ pub fn Layout.pieces(self, orbit: Int) -> List<Piece> {
     holds_center = @batch.is_center(orbit) and geometry.contains(polygon, geometry.origin)
     (not holds_center, -geometry.area(polygon))
   })
+}
+
+// The label, if no wall meets it, so that one cell goes all the way around it.
+pub fn Layout.enclosed_label(self) -> Polygon? {
+  if @state.cells.any(found => found.hole is not none) { @tray.label } else { none }
 }
 
 // The most that any cell is off its aim, as a part of that aim.

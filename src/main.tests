@@ -751,26 +751,28 @@ fn expect_cookies_around_label(drawn: Drawing, rings: Size = 2) {
   }
 }
 
-// The label's center of mass is `x` and `y` from the corner of the tray's box.
-table Boxed | order: Str                                 | x: F64                      | y: F64 | width: F64 | percent: Str {
-  lid       | "6x60 14x35 20x20 -t rectangle:240x160 --label rectangle:120x48" | 120.0 | 80.0   | 120.0      | "15.0"
-  tin       | "6x60 24x35 30x20 -s 6 --label circle:110" | 150.0                       | 150.0  | 110.0      | "13.4"
-  ell       | "5x50 14x30 -t 'outline:-100,-100 -20,-100 -20,20 100,20 100,100 -100,100' --label heart:40 --label-at 140,160" | 140.0 | 160.0 | 40.0 | "3.8"
-  three     | "3x40 -s 3 --label polygon:6:100 --toppings lemon,vanilla" | 150.0       | 150.0  | 86.6       | "9.2"
-}
+const ell = "-t 'outline:-100,-100 -20,-100 -20,20 100,20 100,100 -100,100'"
+const three_around = "3x40 -s 3 --label polygon:6:100 --toppings lemon,vanilla"
 
+// The label's center of mass is `x` and `y` from the corner of the tray's box.
 test "the label is drawn where it was ordered, with every cookie whole around it" with scenarios {
   set_time_limit(120s)
-  box = each(Boxed.all)
+  (order, x, y, width, percent) = each(
+    ("6x60 14x35 20x20 -t rectangle:240x160 --label rectangle:120x48", 120.0, 80.0, 120.0, "15.0"),
+    ("6x60 24x35 30x20 -s 6 --label circle:110", 150.0, 150.0, 110.0, "13.4"),
+    ("12x60 -t rectangle:240x160 --label circle:20 --label-at 200,40", 200.0, 40.0, 20.0, "0.8"),
+    ("5x50 14x30 {ell} --label heart:40 --label-at 140,160", 140.0, 160.0, 40.0, "3.8"),
+    (three_around, 150.0, 150.0, 86.6, "9.2"),
+  )
   with_tool(() => {
-    (drawn, lines) = designed(box.order)
+    (drawn, lines) = designed(order)
     expect lines[0].ends_with("all within 1% of their areas")
-    expect lines.last() == "the label takes {box.percent}% of the tray"
+    expect lines.last() == "the label takes {percent}% of the tray"
 
     place = geometry.centroid(drawn.label) - Bounds.of(drawn.tray).low
     bounds = Bounds.of(drawn.label)
-    expect distance(place, point(box.x, box.y)) < 0.01
-    expect (bounds.high.x - bounds.low.x - box.width).abs() < 0.01
+    expect distance(place, point(x, y)) < 0.01
+    expect (bounds.high.x - bounds.low.x - width).abs() < 0.01
     expect_cookies_around_label(drawn)
   })
 }
@@ -790,7 +792,7 @@ test "neighbors are those that share an edge beside the label" with scenarios {
       "  cells 1 and 2 are both lemon, along 199.97 mm",
       "the label takes 11.1% of the tray",
     ]
-    expect designed(Boxed.three.order).1[1].ends_with("which is unavoidable:")
+    expect designed(three_around).1[1].ends_with("which is unavoidable:")
     (_, lines) = designed("4x40 --label polygon:8:200 --toppings lemon")
     expect listed_matches(lines).size == 4
   })
@@ -840,5 +842,23 @@ test "the help gives the label's options" with scenarios {
   with_tool(() => {
     help = run_command("--help").stdout
     expect help.contains("--label SHAPE") and help.contains("--label-at X,Y")
+  })
+}
+
+// Left to themselves, these cookies would put a cell over the whole label.
+test "a label that's smaller than the cookies is an ordinary order" with scenarios {
+  set_time_limit(120s)
+  order = each(
+    "9x60 -t rectangle:300x290 --label polygon:3:6",
+    "18x60 --label circle:0.5",
+    "1x60 1x30 --label heart:10",
+    "1x100 6x30 --label star:5:10",
+    "2x50 -t rectangle:300x200 --label circle:4 --label-at 20,30",
+  )
+  with_tool(() => {
+    (drawn, lines) = designed(order)
+    expect lines[0].ends_with("all within 1% of their areas")
+    expect_cookies_around_label(drawn)
+    expect_cookies_around_label(designed("{order} --rounds 0").0)
   })
 }

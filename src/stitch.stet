@@ -5,7 +5,7 @@ import ./layout { Layout }
 import ./tiling { Mesh }
 import ./tray { precision }
 
-// Returns none if some cookie's pieces don't make a single loop.
+// Returns none if some cookie's pieces don't make a single loop. A cell's hole is left out.
 pub fn stitch(layout: Layout) -> Mesh? {
   batch = layout.batch
   var points = List<Point>(), loops = List<List<Size>>(), owners = List<Size?>()
@@ -19,7 +19,7 @@ pub fn stitch(layout: Layout) -> Mesh? {
   }
 
   merged = merge_close_points(points)
-  loops = loops.map(corners => without_repeats(corners.map(corner => merged[corner])))
+  loops = loops.map(corners => tiling.without_repeats(corners.map(corner => merged[corner])))
   adopt_scraps(points, loops, edit owners)
 
   var pieces = List.filled(batch.size(), List<List<Size>>())
@@ -58,10 +58,6 @@ fn merge_close_points(points: [Point]) -> List<Size> {
 
 fn bucket(coordinate: F64) -> Int {
   (coordinate / (16.0 * precision)).floor().to_int() else panic("a corner is far off the tray")
-}
-
-fn without_repeats(corners: [Size]) -> List<Size> {
-  tiling.edges(corners).filter(((from, to)) => from != to).map(((from, _)) => from)
 }
 
 // A *scrap* is a piece that a notch has cut off from its cookie. It goes to the owner of the piece

@@ -29,7 +29,7 @@ pub fn Tiling.checked(mesh: Mesh, tray: Tray, batch: Batch) -> Tiling? {
   Tiling { polygons, borders: borders(mesh) }
 }
 
-fn Mesh.polygon(self, corners: [Size]) -> Polygon { corners.map(corner => @points[corner]) }
+pub fn Mesh.polygon(self, corners: [Size]) -> Polygon { corners.map(corner => @points[corner]) }
 
 // A simple polygon winds once around each point inside it, and around no other. An edge that two
 // cells follow in opposite directions cancels out. So if all that's left is the tray's outline, and
@@ -87,6 +87,10 @@ pub type Edge = (Size, Size)
 
 pub fn edges(corners: [Size]) -> List<Edge> {
   List.filled_by(corners.size, i => (corners[i], corners[(i + 1) % corners.size]))
+}
+
+pub fn without_repeats(corners: [Size]) -> List<Size> {
+  edges(corners).filter(((from, to)) => from != to).map(((from, _)) => from)
 }
 
 // Maps each edge to the position of the loop that follows it in that direction.
