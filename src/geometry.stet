@@ -104,6 +104,16 @@ pub fn distance_to_edge(polygon: [Point], p: Point) -> F64 {
   nearest
 }
 
+pub fn nearest_on_edge(polygon: [Point], p: Point) -> Point {
+  var nearest = polygon[0]
+  for i, a in polygon {
+    found = nearest_on_segment(p, a, next_corner(polygon, i))
+    if (found - p).length_squared() < (nearest - p).length_squared() { nearest = found }
+  }
+
+  nearest
+}
+
 fn is_across(a: Point, b: Point, from: Point, to: Point) -> Bool {
   (to - from).cross(a - from) * (to - from).cross(b - from) < 0.0
 }

@@ -1,6 +1,7 @@
 // Moves the centers and adjusts the weights, until the cells are plump and have the right areas.
 // Only the first cookie of each orbit is worked on. The others are its turned copies, which keeps
 // the symmetry exact.
+import math { pi }
 import parallel
 import ./batch { Batch }
 import ./cell { Cell, Piece, Site }
@@ -145,7 +146,7 @@ fn Layout.keeps_every_cell(self, next: State) -> Bool {
 
 // Moves each center toward the middle of its cell, as in Lloyd's algorithm.
 pub fn Layout.move_centers(edit self) {
-  goals = List.filled_by(@aims.size, orbit => @middle(orbit))
+  goals = List.filled_by(@aims.size, orbit => @off_label(@middle(orbit), orbit))
   for halvings in 0..max_halvings {
     var sites = copy @state.sites
     for orbit, goal in goals {
@@ -164,6 +165,17 @@ pub fn Layout.move_centers(edit self) {
 fn Layout.middle(self, orbit: Int) -> Point {
   if @batch.is_center(orbit) or @state.areas[orbit] <= 0.0 { return @state.sites[orbit].center }
   geometry.centroid(@pieces(orbit)[0].polygon())
+}
+
+// The label pushes a cookie's disk off itself, as a tin would. Otherwise a cell could settle with
+// its middle on a small or narrow label, and be wrapped around it.
+fn Layout.off_label(self, goal: Point, orbit: Int) -> Point {
+  label = @tray.label else return goal
+  radius = (@aims[orbit] / pi).sqrt()
+  nearest = geometry.nearest_on_edge(label, goal)
+  reach = (goal - nearest).normalize_or_zero() * radius
+  if geometry.contains(label, goal) { return nearest - reach }
+  if distance(goal, nearest) < radius { nearest + reach } else { goal }
 }
 
 // In each round the weights are brought near their aims, and then the centers move.

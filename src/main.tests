@@ -862,3 +862,28 @@ test "a label that's smaller than the cookies is an ordinary order" with scenari
     expect_cookies_around_label(designed("{order} --rounds 0").0)
   })
 }
+
+// A disk scores 1, a square 0.79, and a strip that's four times as long as it's wide 0.5.
+fn plumpness(cell: geometry.Polygon) -> F64 {
+  4.0 * pi * geometry.area(cell) / geometry.perimeter(cell).powi(2)
+}
+
+test "with room around the label, the cookies beside it are plump" with scenarios {
+  set_time_limit(120s)
+  order = each(
+    "12x60 -t rectangle:300x200 --label oval:116x8 --seed 59",
+    "27x60 -t rectangle:300x284 --label rectangle:167x1",
+    "9x60 -t rectangle:300x290 --label polygon:3:6",
+    "19x60 --label circle:30",
+    "6x60 24x35 30x20 -s 6 --label circle:110",
+  )
+  with_tool(() => {
+    (drawn, lines) = designed(order)
+    expect lines[0].ends_with("all within 1% of their areas")
+    beside = drawn.cells.filter(cell => {
+      cell.any(corner => geometry.distance_to_edge(drawn.label, corner) < 2.0 * drawn.grain)
+    })
+
+    expect beside.size >= 2 and beside.all(cell => plumpness(cell) > 0.6)
+  })
+}
