@@ -121,6 +121,10 @@ fn finish(edit layout: Layout, targets: [F64], settings: Settings, edit best: Ba
     var mesh = stitch.stitch(layout) else return
     if layout.enclosed_label() is some(label) {
       wedge_owner = wedge.open(edit mesh, label, targets, wedge_owner)
+      if wedge_owner is none {
+        layout.uncover(label)
+        mesh = stitch.stitch(layout) else return
+      }
     }
 
     tiling = Tiling.checked(mesh, layout.tray, layout.batch) else return

@@ -70,6 +70,17 @@ pub fn Layout.enclosed_label(self) -> Polygon? {
   if @state.cells.any(found => found.hole is not none) { @tray.label } else { none }
 }
 
+// Lowers the weight of the cell that's around the label until a wall crosses it, whatever that does
+// to the areas.
+pub fn Layout.uncover(edit self, label: [Point]) {
+  p = geometry.inner_point(label) else return
+  powers = @state.sites.map(site => site.power(p))
+  [host, rival, ..] = List.filled_by(powers.size, i => i).sorted_by(i => powers[i]) else return
+  var sites = copy @state.sites
+  sites[host].weight -= powers[rival] - powers[host]
+  @state = State.new(@tray, @batch, sites)
+}
+
 // The most that any cell is off its aim, as a part of that aim.
 pub fn Layout.worst_error(self) -> F64 {
   var worst = 0.0

@@ -5,6 +5,7 @@ import server/scenarios { CommandResult, check_all_or_nothing, read_file, run_co
 import ./drawing { Drawing, holds_disk, number }
 import ./geometry { Bounds, direction, distance, point }
 import ./helpers { Job, Orbits }
+import ./spots { Spots }
 
 fn with_tool(scene: fn()) {
   scenarios.run(main, autostart: false, files: [("old.svg", "an older picture")], scene)
@@ -752,6 +753,7 @@ fn expect_cookies_around_label(drawn: Drawing, rings: Size = 2) {
 }
 
 const ell = "-t 'outline:-100,-100 -20,-100 -20,20 100,20 100,100 -100,100'"
+const slotted = "-t 'outline:0,0 80,0 80,120 120,120 120,0 200,0 200,200 0,200'"
 const three_around = "3x40 -s 3 --label polygon:6:100 --toppings lemon,vanilla"
 
 // The label's center of mass is `x` and `y` from the corner of the tray's box.
@@ -803,7 +805,6 @@ const label_is_outside =
 
 test "a label that can't be had is refused, and nothing is written" with scenarios {
   out = each("", "-o old.svg", "-o new.svg")
-  slotted = "outline:0,0 80,0 80,120 120,120 120,0 200,0 200,200 0,200"
   bad_place = "--label-at must be two finite numbers, as in 200,40 (see --help)"
   with_tool(() => {
     for (order, message) in [
@@ -813,7 +814,7 @@ test "a label that can't be had is refused, and nothing is written" with scenari
       ("6x40 --label-at 150,150", "--label-at needs a --label"),
       ("6x40 --label circle:300", label_is_outside),
       ("6x40 --label circle:9 --label-at -20,150", label_is_outside),
-      ("20x30 -t '{slotted}' --label rectangle:120x30 --label-at 100,60", label_is_outside),
+      ("20x30 {slotted} --label rectangle:120x30 --label-at 100,60", label_is_outside),
       (
         "1x40 --label circle:9",
         "--label needs at least two cookies, since one would go all the way around it",
@@ -885,5 +886,72 @@ test "with room around the label, the cookies beside it are plump" with scenario
     })
 
     expect beside.size >= 2 and beside.all(cell => plumpness(cell) > 0.6)
+  })
+}
+
+test "a label that a notch hides from part of a wall causes no miss" with scenarios {
+  with_tool(() => {
+    (drawn, lines) = designed("2x50 {ell} --label circle:8 --label-at 20,20")
+    expect lines[0] == "2 cells, all within 1% of their areas"
+    expect_cookies_around_label(drawn)
+  })
+}
+
+test "a label that's out of sight of every wall is drawn, and the misses are listed"
+    with scenarios {
+  with_tool(() => {
+    (drawn, lines) = designed("2x50 {slotted} --label rectangle:4x5 --label-at 130,9")
+    expect listed_misses(lines).map(miss => miss.target) == [17_590.0, 17_590.0]
+    expect_cookies_around_label(drawn)
+  })
+}
+
+type LabelWidth = Int where 1 <= it <= 30
+
+// The options for a label that suits the job's tray, and is from a speck to nearly as large as
+// fits.
+fn label_for(job: Job, width: LabelWidth) -> Text {
+  var rng = random.new(job.seed)
+  (tray, symmetry) = (job.tray(), job.shape.symmetry)
+  center = if symmetry > 1 { geometry.origin } else { Spots.new(tray.rims()).pick(edit rng) }
+  room = 2.0 * geometry.distance_to_edge(tray.outline, center) * tray.radius_mm
+  (mm, count) = (room * (F64(width) / 31.0).powi(2), 3.round_up(symmetry))
+
+  var shapes: List<Text> = [
+    "circle:{mm}",
+    "polygon:{count}:{mm}",
+    "star:{count}:{mm}",
+    "flower:{count}:{mm}",
+  ]
+  if symmetry <= 2 { shapes.push("rectangle:{mm}x{mm / 10.0}") }
+  if symmetry == 1 { shapes.push("heart:{0.7 * mm}") }
+  label = "--label {shapes[rng.below(shapes.size)]}"
+
+  place = (center - Bounds.of(tray.outline).low) * tray.radius_mm
+  if symmetry > 1 { label } else { "{label} --label-at {place.x},{place.y}" }
+}
+
+test "cookies are whole around any label, and their shares are of what it leaves" (
+  any_job: Job,
+  width: LabelWidth,
+  rounding: Rounding,
+  rings: FewRings,
+) with scenarios {
+  set_time_limit(120s)
+  job = Job { ..any_job, has_center: false }
+  batch = job.batch()
+  dough = batch.kinds.sum(kind => F64(kind.count) * kind.diameter * kind.diameter)
+  with_tool(() => {
+    (drawn, lines) =
+      designed("{job.arguments(2)} {label_for(job, width)} --rounding {rounding} --rings {rings}")
+    expect_cookies_around_label(drawn, rings)
+
+    missed = listed_misses(lines).map(miss => miss.cell)
+    left = geometry.area(drawn.tray) - geometry.area(drawn.label)
+    for cell, polygon in drawn.cells {
+      error =
+        (geometry.area(polygon) / (left * batch.kind(cell).diameter.powi(2) / dough) - 1.0).abs()
+      expect if missed.has(cell) { error > 0.009 } else { error < 0.011 }
+    }
   })
 }

@@ -8,6 +8,10 @@ import ./tray { precision }
 // make up for it.
 const largest_share = 0.8
 
+// The middle and the width of each stretch of a wall that's tried as the wedge's base, in parts of
+// the wall's length. A notch in the tray may hide either end of it from the label.
+const bases = [(0.5, 1.0), (0.25, 0.5), (0.75, 0.5), (0.125, 0.25), (0.875, 0.25)]
+
 // In `mesh`, one cell covers the whole label. Returns the cookie that gets the wedge, which is
 // `favorite` if it can be, or none if no wall has a clear way to the label.
 pub fn open(edit mesh: Mesh, label: [Point], targets: [F64], favorite: Size?) -> Size? {
@@ -23,18 +27,20 @@ pub fn open(edit mesh: Mesh, label: [Point], targets: [F64], favorite: Size?) ->
 
   for (from, to) in walls {
     neighbor = owners.get((to, from)) else continue
-    (a, b) = (mesh.points[from], mesh.points[to])
-    full_area = geometry.area([a, b, tip])
+    full_area = geometry.area([mesh.points[from], mesh.points[to], tip])
     if full_area <= 0.0 { continue }
 
-    trim = max(1.0 - largest_share * targets[neighbor] / full_area, 0.0) / 2.0
-    (start, end) = (add_point(edit mesh, (from, to), trim), add_point(edit mesh, (to, from), trim))
-    (far_side, near_side) = add_label(edit mesh, label, tip, (start, end))
-    kept = rerouted(mesh.cells[host], from, [start] + far_side + [end])
-    grown = rerouted(mesh.cells[neighbor], to, [end] + near_side + [start])
-    if [kept, grown].all(corners => geometry.is_simple(mesh.polygon(corners), 0.0)) {
-      (mesh.cells[host], mesh.cells[neighbor]) = (kept, grown)
-      return neighbor
+    for (middle, width) in bases {
+      half = min(width, largest_share * targets[neighbor] / full_area) / 2.0
+      start = add_point(edit mesh, (from, to), middle - half)
+      end = add_point(edit mesh, (to, from), 1.0 - middle - half)
+      (far_side, near_side) = add_label(edit mesh, label, tip, (start, end))
+      kept = rerouted(mesh.cells[host], from, [start] + far_side + [end])
+      grown = rerouted(mesh.cells[neighbor], to, [end] + near_side + [start])
+      if [kept, grown].all(corners => geometry.is_simple(mesh.polygon(corners), 0.0)) {
+        (mesh.cells[host], mesh.cells[neighbor]) = (kept, grown)
+        return neighbor
+      }
     }
   }
 
