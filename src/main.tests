@@ -906,6 +906,13 @@ test "a label that's out of sight of every wall is drawn, and the misses are lis
   })
 }
 
+test "no cells are found around a label that's too small to have corners" with scenarios {
+  order = "12x40 -s {each(1, 3)} --label circle:{each("1e-9", "1e-30", "1e-100")} --rounds 2"
+  with_tool(() => {
+    expect run_command(order) == CommandResult { exit_code: 1, stderr: no_cells_found }
+  })
+}
+
 type LabelWidth = Int where 1 <= it <= 30
 
 // The options for a label that suits the job's tray, and is from a speck to nearly as large as

@@ -34,7 +34,7 @@ pub fn open(edit mesh: Mesh, label: [Point], targets: [F64], favorite: Size?) ->
       half = min(width, largest_share * targets[neighbor] / full_area) / 2.0
       start = add_point(edit mesh, (from, to), middle - half)
       end = add_point(edit mesh, (to, from), 1.0 - middle - half)
-      (far_side, near_side) = add_label(edit mesh, label, tip, (start, end))
+      (far_side, near_side) = add_label(edit mesh, label, tip, (start, end)) else continue
       kept = rerouted(mesh.cells[host], from, [start] + far_side + [end])
       grown = rerouted(mesh.cells[neighbor], to, [end] + near_side + [start])
       if [kept, grown].all(corners => geometry.is_simple(mesh.polygon(corners), 0.0)) {
@@ -56,10 +56,10 @@ fn add_point(edit mesh: Mesh, edge: Edge, fraction: F64) -> Size {
 
 // Adds the label's corners, and divides its edge where the sides of a wedge meet it. Returns the
 // stretch that's outside the wedge, and then the one inside. Both have the label on their right.
-fn add_label(edit mesh: Mesh, label: [Point], tip: Point, base: Edge) -> (List<Size>, List<Size>) {
+fn add_label(edit mesh: Mesh, label: [Point], tip: Point, base: Edge) -> (List<Size>, List<Size>)? {
   var rim = label.reversed()
-  first = add_landing(edit rim, mesh.points[base.0], tip)
-  last = add_landing(edit rim, mesh.points[base.1], tip)
+  first = try add_landing(edit rim, mesh.points[base.0], tip)
+  last = try add_landing(edit rim, mesh.points[base.1], tip)
   (start, end) = (rim.find(first) else panic("not added"), rim.find(last) else panic("not added"))
   around = List.filled_by(rim.size + 1, i => Size(mesh.points.size + (start + i) % rim.size))
   split = (end - start).floor_mod(rim.size)
@@ -68,10 +68,11 @@ fn add_label(edit mesh: Mesh, label: [Point], tip: Point, base: Edge) -> (List<S
 }
 
 // Returns where the line from `outside` to `inside` first meets the rim, and puts a corner there.
-fn add_landing(edit rim: Polygon, outside: Point, inside: Point) -> Point {
+// The line can miss a rim that's smaller than the rounding of its coordinates.
+fn add_landing(edit rim: Polygon, outside: Point, inside: Point) -> Point? {
   ahead = geometry.crossings(rim, outside, inside - outside)
     .filter(((_, p)) => (p - outside).dot(inside - outside) >= 0.0)
-  (edge, landing) = ahead.first() else panic("a line into a polygon crosses its edge")
+  (edge, landing) = try ahead.first()
   if rim.first_where(corner => distance(corner, landing) <= precision) is some(corner) {
     return corner
   }
