@@ -63,6 +63,14 @@ spec fn Options.is_too_large(self) -> Bool {
   cookies > 100_000 or cookies * @rings > 500_000
 }
 
+// A label needs two cookies or more, and none in the center. A place needs a label, and no
+// symmetry.
+spec fn Options.misuses_label(self) -> Bool {
+  cookies = @kinds.sum(kind => kind.count)
+  (@label is not none and (cookies == 1 or cookies % @symmetry != 0))
+    or (@label_at is not none and (@label is none or @symmetry > 1))
+}
+
 // An order that can't be filled as it stands.
 data Refusal { exit_code: u8, message: Text }
 
@@ -94,6 +102,10 @@ fn Options.batch(self) -> Batch {
 
 // Why a label can't go with the rest of the order, whatever its shape.
 fn Options.label_clash(self, batch: Batch) -> Text? {
+  proved require batch.symmetry == @symmetry
+    and batch.cookies.size == @kinds.sum(kind => kind.count)
+  claim (result is not none) == @misuses_label()
+
   if @label is none {
     return if @label_at is none { none } else { "--label-at needs a --label" }
   }
@@ -106,7 +118,7 @@ fn Options.label_clash(self, batch: Batch) -> Text? {
     return "--label needs at least two cookies, since one would go all the way around it"
   }
 
-  if batch.is_center(batch.orbit_count() - 1) {
+  if batch.size() % @symmetry != 0 {
     return "--label leaves no room for a cookie in the center, so each count has to be a multiple of {@symmetry}"
   }
 
@@ -121,6 +133,15 @@ fn design(options: Options) -> Design {
   claim if options.is_too_large() {
     fails Refusal { exit_code: 2, .. } and baking.bake never called
   }
+
+  // So is one that can't have a label, or whose label isn't taken by the tray.
+  claim if options.misuses_label() or Tray.set_label failed _ {
+    fails Refusal { exit_code: 2, .. } and baking.bake never called
+  }
+
+  // The cookies are baked around a label just when one was ordered.
+  claim before baking.bake(baked_on, _, _) { (baked_on.label is none) == (options.label is none) }
+  claim if succeeds { (result.tray.label is none) == (options.label is none) }
 
   // Whenever no cells are found, both remedies are suggested.
   claim if baking.bake failed :not_found {
