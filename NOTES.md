@@ -35,8 +35,8 @@ None.
 - An option whose value is too long for 64 bits is said to be out of range, without the range.
 - A cookie whose share is under 1e-10 of the square of the tray's radius is refused as too small.
 - Corners within 1e-7 of the tray's radius are one corner. Any longer edge makes two cells neighbors.
-- Where a notch cuts a scrap off a cell, the scrap joins the cell that it shares its longest edge with.
-  Areas are measured after that.
+- Where a notch or the label cuts a scrap off a cell, the scrap joins the cell that it shares its longest
+  edge with. Areas are measured after that.
 - Cells are numbered in the order of the sizes given, with the center cookie last.
 - A size that's given twice counts as two sizes, and each count has to suit the symmetry.
 - Turned copies have the same topping, unless they touch or the search breaks them up to be rid of a
@@ -54,4 +54,7 @@ None.
   sides of it are one pair, with their lengths added.
 - A label that comes within a millionth of the tray's radius of its outline touches it, and is refused.
 - A typed label may be off its symmetry by 0.1% of its own radius, and not the tray's.
+- If a cell would go all the way around the label, a neighbor gets a wedge of it that reaches the label.
+  If a notch hides the label from every neighbor, the cell shrinks instead, and the misses are listed.
+- No label is refused as too small, but under about 3e-5 of the tray's radius no cells may be found.
 - The tray's lip is drawn outside its outline, so the page is a little larger than the tray.

@@ -49,7 +49,8 @@ pub fn draw(tray: Tray, tiling: Tiling, toppings: [Topping], style: Style) -> Te
 }
 
 // Moving a cell's edge by some part of its thickness changes its area by that part. So this pen
-// can't move an area by a tenth of the tolerance, or an edge by a tenth of a ring's width.
+// can't move an area by a tenth of the tolerance, or an edge by a tenth of a ring's width. The
+// label is drawn as finely as a cell.
 fn pen_for(tray: Tray, tiling: Tiling, style: Style) -> Pen {
   var thinnest = tray.label.map(label => thickness(label)) else F64.infinity()
   for cell in tiling.polygons { thinnest = min(thinnest, thickness(cell)) }
