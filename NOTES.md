@@ -18,6 +18,10 @@ None.
 9. The limits make no difference to the picture or the report of an order that's within them.
 10. No cell, and no part of any cookie, is on the label, and none goes all the way around it.
 11. An order without a label gives the same picture and report as it did before there were labels.
+12. A cookie whose size names a topping has that topping. Every other cookie has one from `--toppings`.
+13. Naming a topping never moves a cell, or changes the cells' numbers or their misses.
+14. An order that names no topping on a size gives the same picture and report as it did before sizes
+    could name one.
 
 ## Other rules
 - Sizes are relative diameters: a cookie twice as wide is assigned four times the area, and all of them
@@ -43,6 +47,11 @@ None.
   match. With few cookies, some toppings may go unused.
 - If matches remain and there are too many choices to try, the report says that the search found no
   choice with fewer, and doesn't call them unavoidable.
+- Neighbors whose sizes name the same topping both keep it, and are listed as a match. "Unavoidable"
+  means that no choice from `--toppings` for the other cookies has fewer matches.
+- What follows a size's first colon has to be exactly one topping's name, in lower case. Otherwise the
+  order is refused before any baking, with exit code 2 and one line that gives the six names. If its
+  tray, counts or diameters are wrong too, or it's too large, it's told that instead.
 - A cell gets less rounding than was asked for if that would split its cookie, or take over 30% of it.
   Its icing and rings get less again if that would split them. They part only at a neck that's too
   narrow for them without any rounding, and then their corners are sharp.
