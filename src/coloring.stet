@@ -1,7 +1,8 @@
 // Colors a graph with as few matches as can be found. A *match* is an edge whose ends have one
-// color.
+// color. A node is either *fixed*, with a color that it has to keep, or *free*.
 import random
 
+// How many colors the free nodes choose from. A fixed node's color may be beyond those.
 pub type Colors = Int where it >= 1
 
 // The work that each search may do. Both are counts and not times, so that runs repeat exactly.
@@ -9,18 +10,21 @@ const sweeps = 3000
 const max_exhaustive_steps = 2_000_000
 
 // An edge that's given twice counts twice.
-pub type Graph { neighbors: List<List<Size>> }
+pub type Graph { neighbors: List<List<Size>>, fixed: List<Size?> }
 
-pub fn Graph.new(size: Size, edges: [(Size, Size)]) -> Graph {
+// `fixed` has an item for each node, which is none if the node is free.
+pub fn Graph.new(fixed: [Size?], edges: [(Size, Size)]) -> Graph {
   require edges.all(((a, b)) => a != b)
 
-  var neighbors = List.filled(size, List<Size>())
+  var neighbors = List.filled(fixed.size, List<Size>())
   for (a, b) in edges {
+    // No search can part two fixed nodes that match, so they mustn't keep one going.
+    if fixed[a] is not none and fixed[b] is not none { continue }
     neighbors[a].push(b)
     neighbors[b].push(a)
   }
 
-  Graph { neighbors }
+  Graph { neighbors, fixed }
 }
 
 // How many of the node's neighbors have this color.
@@ -36,11 +40,19 @@ fn Graph.match_count(self, coloring: [Int]) -> Int {
 
 const no_color = -1
 
-// Gives each node the color that clashes least, and among those the one that's been used least.
+// The coloring in which no free node has a color yet.
+fn Graph.blank_coloring(self) -> List<Int> { @fixed.map(color => color else no_color) }
+
+fn Graph.free_nodes(self) -> List<Int> {
+  List.filled_by(@fixed.size, node => node).filter(node => @fixed[node] is none)
+}
+
+// Gives each free node the color that clashes least, and among those the one that's been given out
+// least.
 pub fn Graph.first_coloring(self, colors: Colors, edit rng: random.Rng) -> List<Int> {
-  var coloring = List.filled(@neighbors.size, no_color), uses = List.filled(colors, 0)
+  var coloring = @blank_coloring(), uses = List.filled(colors, 0)
   var choices = List.filled_by(colors, color => color)
-  for node in 0..coloring.size {
+  for node in @free_nodes() {
     rng.shuffle(edit choices)
     color = choices.min_by(color => (@clashes(coloring, node, color), uses[color]))
       else panic("no colors")
@@ -57,8 +69,9 @@ pub fn Graph.anneal(self, edit best: List<Int>, colors: Colors, edit rng: random
   var coloring = copy best, matches = @match_count(best)
   var fewest = matches
 
-  // This holds every node that's in a match, and some that no longer are.
-  var suspects = List.filled_by(best.size, node => node), is_suspect = List.filled(best.size, true)
+  // This holds every free node that's in a match, and some that no longer are. A fixed node stays
+  // marked as a suspect, which keeps it from being added.
+  var suspects = @free_nodes(), is_suspect = List.filled(best.size, true)
   for sweep in 0..sweeps {
     setback_chance = 0.3 * (1.0 - F64(sweep) / F64(sweeps))
     for _ in 0..coloring.size {
@@ -101,8 +114,14 @@ pub fn Graph.exhaust(self, edit best: List<Int>, colors: Colors) -> Bool {
   // The nodes before `depth` in the order have colors. These lists say, for each depth, how many
   // matches those nodes make and how many colors they use.
   order = @breadth_first()
-  var coloring = List.filled(order.size, no_color), depth = 0
+  var coloring = @blank_coloring(), depth = 0
   var matches = List.filled(order.size, 0), used = List.filled(order.size, 0)
+
+  // A fixed node's color isn't like the others, so all those up to it count as used from the start.
+  for color in coloring {
+    if color < colors { used[0] = max(used[0], color + 1) }
+  }
+
   for _ in 0..max_exhaustive_steps {
     node = order[depth]
     color = coloring[node] + 1
@@ -131,9 +150,9 @@ pub fn Graph.exhaust(self, edit best: List<Int>, colors: Colors) -> Bool {
   false
 }
 
-// With neighbors close together in the order, a bad choice shows up early.
+// Lists the free nodes. With neighbors close together in the order, a bad choice shows up early.
 fn Graph.breadth_first(self) -> List<Int> {
-  var order = List<Int>(), is_seen = List.filled(@neighbors.size, false), done = 0
+  var order = List<Int>(), is_seen = @fixed.map(color => color is not none), done = 0
   for root in 0..@neighbors.size {
     if not replace(edit is_seen[root], true) { order.push(root) }
     while done < order.size {

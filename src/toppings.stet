@@ -71,11 +71,12 @@ pub fn choose(menu: Menu, batch: Batch, borders: [Border], seed: Int) -> Choice 
 fn search(batch: Batch, pairs: [(Size, Size)], count: Int, seed: Int) -> (List<Int>, Bool) {
   var rng = random.new(seed)
   (groups, group_count) = look_alike_groups(batch, pairs)
-  by_group = Graph.new(group_count, pairs.map(((a, b)) => (groups[a], groups[b])))
+  by_group =
+    Graph.new(List.filled(group_count, none), pairs.map(((a, b)) => (groups[a], groups[b])))
   var group_colors = by_group.first_coloring(count, edit rng)
   by_group.anneal(edit group_colors, count, edit rng)
 
-  by_cookie = Graph.new(batch.size(), pairs)
+  by_cookie = Graph.new(List.filled(batch.size(), none), pairs)
   var colors = groups.map(group => group_colors[group])
   by_cookie.anneal(edit colors, count, edit rng)
   is_fewest = by_cookie.exhaust(edit colors, count)
