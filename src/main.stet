@@ -173,7 +173,14 @@ fn design(options: Options) -> Design {
   }
 
   // The toppings are from the designer's list, and the matches are those of these very cells.
-  claim if succeeds { result.choice.is_from(options.toppings) }
+  claim if succeeds {
+    result.choice.is_as_ordered(
+      options.toppings,
+      List.filled(options.kinds.size, none),
+      result.batch,
+    )
+  }
+
   claim if succeeds { result.choice.lists_matches_on(result.baked.tiling.borders) }
 
   var tray = Tray.read(options.tray, options.symmetry) catch problem {
@@ -198,7 +205,8 @@ fn design(options: Options) -> Design {
     fail Refusal { exit_code: if problem is :too_small { 2 } else { 1 }, message: problem.message }
   }
 
-  choice = toppings.choose(options.toppings, batch, baked.tiling.borders, options.seed)
+  named: List<toppings.Topping?> = List.filled(batch.kinds.size, none)
+  choice = toppings.choose(options.toppings, named, batch, baked.tiling.borders, options.seed)
   Design { tray, batch, baked, choice }
 }
 

@@ -11,6 +11,9 @@ pub type Menu { toppings: List<Topping> } where toppings.size > 0
 
 pub fn Menu.full() -> Menu { Menu { toppings: Topping.all } }
 
+// The toppings that are off the menu share one more color, which the search gives to no cookie.
+fn Menu.color_of(self, topping: Topping) -> Size { @toppings.find(topping) else @toppings.size }
+
 pub Menu is Shown {
   fn text(self) -> Text { @toppings.map(topping => topping.name).join(",") }
 }
@@ -36,8 +39,14 @@ pub type Choice {
   pub readonly is_fewest: Bool,  // Whether every choice with fewer matches was ruled out.
 }
 
-pub spec fn Choice.is_from(self, menu: Menu) -> Bool {
-  every topping in @toppings { menu.toppings.has(topping) }
+// A cookie whose kind names a topping has that one. Every other has one from the menu.
+pub spec fn Choice.is_as_ordered(self, menu: Menu, named: [Topping?], batch: Batch) -> Bool {
+  @toppings.size == batch.cookies.size and every cookie, kind in batch.cookies {
+    kind < named.size and match named[kind] {
+      some(topping) => @toppings[cookie] == topping
+      none => menu.toppings.has(@toppings[cookie])
+    }
+  }
 }
 
 // Neighbors with the same topping are listed, and nothing else is.
@@ -51,32 +60,48 @@ pub spec fn Choice.lists_matches_on(self, borders: [Border]) -> Bool {
     }
 }
 
-pub fn choose(menu: Menu, batch: Batch, borders: [Border], seed: Int) -> Choice {
+// `named` has the topping that each of the batch's kinds names, if any. The others get theirs from
+// the menu.
+pub fn choose(menu: Menu, named: [Topping?], batch: Batch, borders: [Border], seed: Int) -> Choice {
+  require named.size == batch.kinds.size
   require borders.all(border => border.a < border.b < batch.cookies.size)
 
-  claim result.toppings.size == batch.cookies.size and result.is_from(menu)
+  claim result.toppings.size == batch.cookies.size and result.is_as_ordered(menu, named, batch)
   claim result.lists_matches_on(borders)
 
   // Matches are only called unavoidable on the word of the exhaustive search.
   claim if result.is_fewest { Graph.exhaust returned true }
 
   pairs = borders.map(border => (border.a, border.b))
-  (colors, is_fewest) = search(batch, pairs, menu.toppings.size, seed)
-  toppings = List.filled_by(batch.size(), cookie => menu.toppings[colors[cookie]])
+  fixed = batch.cookies.map(kind => named[kind].map(topping => menu.color_of(topping)))
+  (colors, is_fewest) = search(batch, pairs, fixed, menu.toppings.size, seed)
+  toppings = List.filled_by(batch.size(), cookie => {
+    named[batch.cookies[cookie]] else menu.toppings[colors[cookie]]
+  })
+
   matches = pairs.filter(((a, b)) => toppings[a] == toppings[b])
   Choice { toppings, matches, is_fewest }
 }
 
 // Starts with the turned copies alike, and only breaks that up to get rid of matches.
-fn search(batch: Batch, pairs: [(Size, Size)], count: Int, seed: Int) -> (List<Int>, Bool) {
+fn search(
+  batch: Batch,
+  pairs: [(Size, Size)],
+  fixed: [Size?],
+  count: Int,
+  seed: Int,
+) -> (List<Int>, Bool) {
   var rng = random.new(seed)
   (groups, group_count) = look_alike_groups(batch, pairs)
-  by_group =
-    Graph.new(List.filled(group_count, none), pairs.map(((a, b)) => (groups[a], groups[b])))
+
+  // A group's cookies are of one kind, so they agree on this.
+  var fixed_groups: List<Size?> = List.filled(group_count, none)
+  for cookie, group in groups { fixed_groups[group] = fixed[cookie] }
+  by_group = Graph.new(fixed_groups, pairs.map(((a, b)) => (groups[a], groups[b])))
   var group_colors = by_group.first_coloring(count, edit rng)
   by_group.anneal(edit group_colors, count, edit rng)
 
-  by_cookie = Graph.new(List.filled(batch.size(), none), pairs)
+  by_cookie = Graph.new(fixed, pairs)
   var colors = groups.map(group => group_colors[group])
   by_cookie.anneal(edit colors, count, edit rng)
   is_fewest = by_cookie.exhaust(edit colors, count)
