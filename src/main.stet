@@ -3,9 +3,10 @@ import cli
 import io
 import ./baking { Baked }
 import ./batch { Batch, Kind, max_cookies }
+import ./item { Item }
 import ./picture
 import ./report
-import ./toppings { Choice, Menu }
+import ./toppings { Choice, Menu, Topping }
 import ./tray { Place, Symmetry, Tray }
 
 const max_total_rings = 500_000
@@ -17,9 +18,10 @@ type Percent = F64 where 0.0 < it <= 100.0, "has to be above 0, and at most 100"
 
 // Fills a tray with cookies that have spread into each other, and draws it as SVG.
 // Give each size of cookie as COUNTxDIAMETER, as in: cookies 7x60 24x35 30x20 -s 6 -o tray.svg
+// To give a size its own topping, write COUNTxDIAMETER:TOPPING, as in 7x60:chocolate.
 // An order can have at most 100,000 cookies, and 500,000 rings in all (cookies times --rings).
 data Options {
-  kinds: List<Kind>,
+  items: List<Item>,
   // in mm: circle:W, oval:WxH, rectangle:WxH, polygon:SIDES:W, star:POINTS:W, flower:PETALS:W,
   // heart:W or 'outline:X,Y X,Y ...'
   tray: Text = "circle:300",
@@ -28,7 +30,7 @@ data Options {
   // instead of on the tray's center
   label_at: Place? = none,
   symmetry: Symmetry = 1,        // how many times the pattern repeats around the center
-  toppings: Menu = Menu.full(),  // the toppings to choose from
+  toppings: Menu = Menu.full(),  // the toppings for the sizes that name none
   tolerance: Percent = 1.0,      // how far a cell's area may be from its share
   rounding: Rounding = 55,       // how round the corners are, in percent
   rings: Rings = 2,              // how many rings to pipe on each cookie
@@ -39,7 +41,7 @@ data Options {
 }
 
 Options is cli.Cli {
-  kinds as "COOKIES",
+  items as "COOKIES",
   tray as "-t --tray SHAPE",
   label as "--label SHAPE",
   label_at as "--label-at X,Y",
@@ -59,14 +61,14 @@ claim before picture.draw(_, tiling, _, style) {
 }
 
 spec fn Options.is_too_large(self) -> Bool {
-  cookies = @kinds.sum(kind => kind.count)
+  cookies = @items.sum(item => item.kind.count)
   cookies > 100_000 or cookies * @rings > 500_000
 }
 
 // A label needs two cookies or more, and none in the center. A place needs a label, and no
 // symmetry.
 spec fn Options.misuses_label(self) -> Bool {
-  cookies = @kinds.sum(kind => kind.count)
+  cookies = @items.sum(item => item.kind.count)
   (@label is not none and (cookies == 1 or cookies % @symmetry != 0))
     or (@label_at is not none and (@label is none or @symmetry > 1))
 }
@@ -74,12 +76,25 @@ spec fn Options.misuses_label(self) -> Bool {
 // An order that can't be filled as it stands.
 data Refusal { exit_code: u8, message: Text }
 
+fn Options.kinds(self) -> List<Kind> { @items.map(item => item.kind) }
+
+fn Options.named_toppings(self) -> List<Topping?> {
+  if @items.any(item => item.has_unknown_topping()) {
+    fail Refusal {
+      exit_code: 2,
+      message: "the topping after a size's colon must be exactly one of {Menu.full()}",
+    }
+  }
+
+  @items.map(item => item.topping())
+}
+
 fn Options.batch(self) -> Batch {
   // Within the limits, counts are refused only if there are none, or they don't suit the symmetry.
   claim fails
-    == (@is_too_large() or @kinds.is_empty() or @kinds.sum(kind => kind.count % @symmetry) > 1)
+    == (@is_too_large() or @items.is_empty() or @items.sum(item => item.kind.count % @symmetry) > 1)
 
-  batch = Batch.new(@kinds, @symmetry) catch problem {
+  batch = Batch.new(@kinds(), @symmetry) catch problem {
     message: Text = match problem {
       :no_cookies => "give at least one size of cookie, as in 6x45 (see --help)"
       :too_many =>
@@ -103,7 +118,7 @@ fn Options.batch(self) -> Batch {
 // Why a label can't go with the rest of the order, whatever its shape.
 fn Options.label_clash(self, batch: Batch) -> Text? {
   proved require batch.symmetry == @symmetry
-    and batch.cookies.size == @kinds.sum(kind => kind.count)
+    and batch.cookies.size == @items.sum(item => item.kind.count)
   claim (result is not none) == @misuses_label()
 
   if @label is none {
@@ -152,15 +167,15 @@ fn design(options: Options) -> Design {
 
   // There's a cell and a topping for each cookie that was ordered, and no others.
   claim if succeeds {
-    identical(result.batch.kinds, options.kinds)
+    identical(result.batch.kinds, options.kinds())
       and result.batch.symmetry == options.symmetry
       and result.baked.tiling.polygons.size == result.batch.cookies.size
       and result.choice.toppings.size == result.batch.cookies.size
   }
 
   claim if succeeds {
-    every at, kind in options.kinds {
-      result.batch.cookies.count(cookie => cookie == at) == kind.count
+    every at, item in options.items {
+      result.batch.cookies.count(cookie => cookie == at) == item.kind.count
     }
   }
 
@@ -172,11 +187,11 @@ fn design(options: Options) -> Design {
     )
   }
 
-  // The toppings are from the designer's list, and the matches are those of these very cells.
+  // The toppings are as named or else from the list, and the matches are those of these very cells.
   claim if succeeds {
     result.choice.is_as_ordered(
       options.toppings,
-      List.filled(options.kinds.size, none),
+      options.items.map(item => item.topping()),
       result.batch,
     )
   }
@@ -188,6 +203,7 @@ fn design(options: Options) -> Design {
   }
 
   batch = options.batch()
+  named = options.named_toppings()
   if options.label_clash(batch) is some(message) { fail Refusal { exit_code: 2, message } }
   if options.label is some(shape) {
     tray.set_label(shape, options.label_at) catch problem {
@@ -205,7 +221,6 @@ fn design(options: Options) -> Design {
     fail Refusal { exit_code: if problem is :too_small { 2 } else { 1 }, message: problem.message }
   }
 
-  named: List<toppings.Topping?> = List.filled(batch.kinds.size, none)
   choice = toppings.choose(options.toppings, named, batch, baked.tiling.borders, options.seed)
   Design { tray, batch, baked, choice }
 }

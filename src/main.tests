@@ -112,6 +112,8 @@ test "an order beyond a limit is refused, and nothing is written" with scenarios
       ("7x60 --rounds -1", "--rounds must be 0 to 1000 (see --help)"),
       ("3000x30 2001x20 --rings 100", too_many_rings),
       ("60000x30 40001x20 -s 2", too_many_cookies),
+      ("100000x30 1x60:lemon", too_many_cookies),
+      ("100000x30 1x60:mint", too_many_cookies),
       ("6000000x35", too_many_cookies),
       ("4000000000x1", too_many_cookies),
     ] {
@@ -148,7 +150,8 @@ test "counts of any length are told what's wrong with them" (digits: Digits, rep
 
 // What the limits say of an order, without baking it.
 fn refusal_of(order: Str, symmetry: Symmetry, rings: Rings) -> Text? {
-  options = Options { kinds: helpers.kinds(order), symmetry, rings, guides: false, out: none }
+  items = helpers.kinds(order).map(kind => Item { kind, topping_name: none })
+  options = Options { items, symmetry, rings, guides: false, out: none }
   _ = options.batch() catch refusal { return refusal.message }
   none
 }
@@ -960,5 +963,72 @@ test "cookies are whole around any label, and their shares are of what it leaves
         (geometry.area(polygon) / (left * batch.kind(cell).diameter.powi(2) / dough) - 1.0).abs()
       expect if missed.has(cell) { error > 0.009 } else { error < 0.011 }
     }
+  })
+}
+
+// Each cookie looks like the topping that its size names, or else like one from the menu.
+fn expect_toppings_as_ordered(drawn: Drawing, sizes: Str, symmetry: Symmetry, menu: Str) {
+  words = sizes.words().list()
+  batch = helpers.order(words.map(word => word.cut(':').0).join(" "), symmetry)
+  expect drawn.cookies.size == batch.size()
+  for at, cookie in drawn.cookies {
+    allowed = words[batch.cookies[at]].cut(':').1 else menu
+    expect allowed.split(',').has(cookie.topping)
+
+    look = Look.from_name(cookie.topping) else panic("not a topping")
+    expect cookie.icing() == look.icing and cookie.garnish.size > 0
+    expect cookie.garnish.all(piece => piece.shape.ends_with(look.garnish))
+  }
+}
+
+test "the saved picture has a named topping on every cookie of its size" with scenarios {
+  set_time_limit(120s)
+  (sizes, symmetry, options) = each(
+    ("6x60:chocolate 24x35 30x20", 6, "--label circle:110"),
+    ("1x80:strawberry 12x35 18x22", 6, ""),
+    ("1x80:chocolate 12x35 18x22", 6, "--toppings vanilla,lemon,pistachio,blueberry"),
+    ("1x60:lemon 1x60:chocolate 1x60", 1, "--toppings vanilla"),
+    ("4x60:blueberry 9x30", 3, "--toppings lemon,vanilla"),
+  )
+  menu = options.strip_prefix("--toppings ") else all_toppings
+  with_tool(() => {
+    result = run_command("{sizes} -s {symmetry} {options} -o new.svg")
+    expect result.exit_code == 0 and result.stdout == "" and result.stderr.contains("all within")
+    expect result.stderr.contains("13.4%") == options.contains("--label")
+    drawn = Drawing.read(read_file("new.svg") else panic("nothing was saved"))
+    expect_toppings_as_ordered(drawn, sizes, symmetry, menu)
+  })
+}
+
+test "a named topping is drawn and reported like one from the list" with scenarios {
+  with_tool(() => {
+    expect run_command("4x60:lemon 9x30:lemon -s 3")
+      == run_command("4x60 9x30 -s 3 --toppings lemon")
+  })
+}
+
+const all_toppings = "vanilla,strawberry,pistachio,chocolate,lemon,blueberry"
+
+test "a size that names anything but one topping is refused, and nothing is written"
+    with scenarios {
+  out = each("", "-o old.svg", "-o new.svg")
+  with_tool(() => {
+    for order in [
+      "6x60:mint 24x35",
+      "6x60: 24x35",
+      "24x35 6x60:lemon,vanilla",
+      "1x9:lemon '6x60:a\nb'",
+    ] {
+      expect run_command("{order} {out}")
+        == refused("the topping after a size's colon must be exactly one of {all_toppings}")
+    }
+
+    expect read_file("old.svg") == "an older picture" and read_file("new.svg") is none
+  })
+}
+
+test "the help shows how a size names its topping" with scenarios {
+  with_tool(() => {
+    expect run_command("--help").stdout.contains("COUNTxDIAMETER:TOPPING, as in 7x60:chocolate")
   })
 }
