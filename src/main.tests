@@ -442,6 +442,28 @@ fn listed_matches(lines: [Text]) -> List<Match> {
   })
 }
 
+fn expect_matches_listed(drawn: Drawing, lines: [Text]) {
+  matches = listed_matches(lines)
+  count = if matches.is_empty() { "no" } else { "{matches.size.with_commas()}" }
+  expect lines[lines.size - 1 - matches.size].starts_with("{count} ")
+  expect matches.all(listed => listed.a < listed.b < drawn.cells.size)
+
+  for b, cookie in drawn.cookies {
+    for a in 0..b {
+      is_alike = drawn.cookies[a].icing() == cookie.icing()
+      length = if is_alike { drawn.border_length(a, b) } else { 0.0 }
+      match matches.filter(listed => listed.a == a and listed.b == b) {
+        [] => expect length == 0.0
+        [listed] => {
+          expect is_alike and listed.topping == cookie.topping
+          expect (listed.length - length).abs() < 0.01 + 10.0 * drawn.grain
+        }
+        else => panic("a match is listed twice")
+      }
+    }
+  }
+}
+
 type MenuSize = Int where 1 <= it <= 4
 
 test "the report lists just the neighbors that look alike" (job: Job, size: MenuSize)
@@ -452,26 +474,8 @@ test "the report lists just the neighbors that look alike" (job: Job, size: Menu
   menu = names[..size]
   with_tool(() => {
     (drawn, lines) = designed("{job.arguments(1)} --toppings {menu.join(",")}")
-    matches = listed_matches(lines)
-    count = if matches.is_empty() { "no" } else { "{matches.size.with_commas()}" }
-    expect lines[lines.size - 1 - matches.size].starts_with("{count} ")
-    expect matches.all(listed => listed.a < listed.b < drawn.cells.size)
-
-    for b, cookie in drawn.cookies {
-      expect menu.has(cookie.topping)
-      for a in 0..b {
-        is_alike = drawn.cookies[a].icing() == cookie.icing()
-        length = if is_alike { drawn.border_length(a, b) } else { 0.0 }
-        match matches.filter(listed => listed.a == a and listed.b == b) {
-          [] => expect length == 0.0
-          [listed] => {
-            expect is_alike and listed.topping == cookie.topping
-            expect (listed.length - length).abs() < 0.01 + 10.0 * drawn.grain
-          }
-          else => panic("a match is listed twice")
-        }
-      }
-    }
+    expect drawn.cookies.all(cookie => menu.has(cookie.topping))
+    expect_matches_listed(drawn, lines)
   })
 }
 
@@ -1030,5 +1034,63 @@ test "a size that names anything but one topping is refused, and nothing is writ
 test "the help shows how a size names its topping" with scenarios {
   with_tool(() => {
     expect run_command("--help").stdout.contains("COUNTxDIAMETER:TOPPING, as in 7x60:chocolate")
+  })
+}
+
+fn suffix(topping: Topping?) -> Text {
+  if topping is some(named) { ":{named.name}" } else { "" }
+}
+
+test "naming toppings moves no cell, and the report lists the matches that result" (
+  job: Job,
+  large: Topping?,
+  small: Topping?,
+  size: MenuSize,
+  is_adjusted: Bool,
+) with scenarios {
+  set_time_limit(120s)
+  var rng = random.new(job.seed), names = Look.all.map(look => look.name)
+  rng.shuffle(edit names)
+  menu = names[..size].join(",")
+  order = "{job.arguments(Size(Int(is_adjusted)))} --toppings {menu}"
+  words = order.words().list()
+  sizes = "{words[0]}{suffix(large)} {words[1]}{suffix(small)}"
+  with_tool(() => {
+    (plain, plain_lines) = designed(order)
+    (drawn, lines) = designed("{sizes} {words[2..].join(" ")}")
+    expect drawn.cells == plain.cells and drawn.numbers == plain.numbers
+    expect lines[0] == plain_lines[0] and listed_misses(lines) == listed_misses(plain_lines)
+    expect_toppings_as_ordered(drawn, sizes, job.shape.symmetry, menu)
+    expect_matches_listed(drawn, lines)
+  })
+}
+
+// Each cookie is a size of its own. Chocolate is never on the list.
+test "no choice around the named toppings has fewer matches than the unavoidable ones" (
+  count: FewCookies,
+  has_three_toppings: Bool,
+  seed: u16,
+) with scenarios {
+  set_time_limit(120s)
+  var rng = random.new(seed), named = List<Topping?>()
+  for _ in 0..count {
+    named.push(if rng.chance(0.4) { Topping.all[rng.below(4)] } else { none })
+  }
+
+  menu = Topping.all[..2 + Int(has_three_toppings)]
+  options = "--seed {seed} --rounds 1 --toppings"
+  with_tool(() => {
+    borders = listed_matches(designed("{"1x40 ".repeat(count)} {options} lemon").1)
+    var fewest: Int = borders.size
+    for code in 0..menu.size.pow(count) {
+      choice =
+        List.filled_by(count, at => named[at] else menu[code / menu.size.pow(at) % menu.size])
+      fewest = min(fewest, borders.count(border => choice[border.a] == choice[border.b]))
+    }
+
+    sizes = named.map(topping => "1x40{suffix(topping)}").join(" ")
+    (_, lines) = designed("{sizes} {options} {menu.map(topping => topping.name).join(",")}")
+    expect listed_matches(lines).size == fewest
+    expect lines.any(line => line.ends_with("which is unavoidable:")) == (fewest > 0)
   })
 }
