@@ -73,12 +73,21 @@ spec fn Options.misuses_label(self) -> Bool {
     or (@label_at is not none and (@label is none or @symmetry > 1))
 }
 
+spec fn Options.misnames_topping(self) -> Bool {
+  any item in @items {
+    item.topping_name is some(name)
+      and name is not "vanilla" | "strawberry" | "pistachio" | "chocolate" | "lemon" | "blueberry"
+  }
+}
+
 // An order that can't be filled as it stands.
 data Refusal { exit_code: u8, message: Text }
 
 fn Options.kinds(self) -> List<Kind> { @items.map(item => item.kind) }
 
 fn Options.named_toppings(self) -> List<Topping?> {
+  claim fails == @misnames_topping()
+
   if @items.any(item => item.has_unknown_topping()) {
     fail Refusal {
       exit_code: 2,
@@ -154,6 +163,11 @@ fn design(options: Options) -> Design {
     fails Refusal { exit_code: 2, .. } and baking.bake never called
   }
 
+  // And so is one with anything but a topping's name after a size's colon.
+  claim if options.misnames_topping() {
+    fails Refusal { exit_code: 2, .. } and baking.bake never called
+  }
+
   // The cookies are baked around a label just when one was ordered.
   claim before baking.bake(baked_on, _, _) { (baked_on.label is none) == (options.label is none) }
   claim if succeeds { (result.tray.label is none) == (options.label is none) }
@@ -198,6 +212,15 @@ fn design(options: Options) -> Design {
 
   claim if succeeds { result.choice.lists_matches_on(result.baked.tiling.borders) }
 
+  // The designer never gets another topping than the one that they typed after a cookie's size.
+  claim if succeeds {
+    every cookie, at in result.batch.cookies {
+      if options.items[at].topping_name is some(name) {
+        result.choice.toppings[cookie].name == name
+      }
+    }
+  }
+
   var tray = Tray.read(options.tray, options.symmetry) catch problem {
     fail Refusal { exit_code: 2, message: "--tray: {problem.message}" }
   }
@@ -223,6 +246,14 @@ fn design(options: Options) -> Design {
 
   choice = toppings.choose(options.toppings, named, batch, baked.tiling.borders, options.seed)
   Design { tray, batch, baked, choice }
+}
+
+// Two orders that differ only in the toppings that their sizes name get the same cells and misses.
+pub proof fn toppings_move_no_cell(a: Options, b: Options) {
+  require identical(a.kinds(), b.kinds()) and identical(b, Options { ..a, items: b.items })
+  claim if design(a) returns first and design(b) returns second {
+    identical(first.baked, second.baked)
+  }
 }
 
 fn Design.svg(self, options: Options) -> Text {
