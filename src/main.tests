@@ -1094,3 +1094,16 @@ test "no choice around the named toppings has fewer matches than the unavoidable
     expect lines.any(line => line.ends_with("which is unavoidable:")) == (fewest > 0)
   })
 }
+
+// These are the toppings' initials, from a build in which sizes couldn't name one.
+test "an order that names no topping gets the toppings that it always has" with scenarios {
+  set_time_limit(120s)
+  (order, initials) = each(
+    ("1x80 12x35 18x22 -s 6", "vvvvvvppppppbbbbbbccccccssssssl"),
+    ("9x60 21x30 --toppings lemon,vanilla,chocolate,pistachio", "lppvpvcclplvvpvcvlpcllcvlpccvl"),
+    ("7x60 12x35 -s 6 --toppings lemon,vanilla", "llllllvvvvvvvlvlvlv"),
+  )
+  with_tool(() => {
+    expect designed(order).0.cookies.map(cookie => cookie.topping[..1]).join("") == initials
+  })
+}
