@@ -21,6 +21,10 @@ pub Item is FromText {
   }
 }
 
-pub fn Item.topping(self) -> Topping? { Topping.from_name(try @topping_name) }
+pub fn Item.topping(self) -> Topping? {
+  claim if result is some(topping) { @topping_name is some(name) and name == topping.name }
+
+  Topping.from_name(try @topping_name)
+}
 
 pub fn Item.has_unknown_topping(self) -> Bool { @topping_name is not none and @topping() is none }

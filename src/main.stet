@@ -181,7 +181,7 @@ fn design(options: Options) -> Design {
 
   // There's a cell and a topping for each cookie that was ordered, and no others.
   claim if succeeds {
-    identical(result.batch.kinds, options.kinds())
+    identical(result.batch.kinds, options.items.map(item => item.kind))
       and result.batch.symmetry == options.symmetry
       and result.baked.tiling.polygons.size == result.batch.cookies.size
       and result.choice.toppings.size == result.batch.cookies.size
@@ -250,7 +250,8 @@ fn design(options: Options) -> Design {
 
 // Two orders that differ only in the toppings that their sizes name get the same cells and misses.
 pub proof fn toppings_move_no_cell(a: Options, b: Options) {
-  require identical(a.kinds(), b.kinds()) and identical(b, Options { ..a, items: b.items })
+  require identical(a.items.map(item => item.kind), b.items.map(item => item.kind))
+  require identical(b, Options { ..a, items: b.items })
   claim if design(a) returns first and design(b) returns second {
     identical(first.baked, second.baked)
   }
