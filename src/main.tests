@@ -1107,3 +1107,17 @@ test "an order that names no topping gets the toppings that it always has" with 
     expect designed(order).0.cookies.map(cookie => cookie.topping[..1]).join("") == initials
   })
 }
+
+// Cell 4 has a lobe on each side of the label.
+test "a cookie whose icing is in two pieces is named" with scenarios {
+  with_tool(() => {
+    (drawn, lines) = designed("1x30 3x60 -t rectangle:300x100 --label oval:140x46")
+    expect drawn.cookies.map(cookie => cookie.layers[2].loops.size) == [1, 1, 1, 2]
+    expect lines == [
+      "4 cells, all within 1% of their areas",
+      "no neighbors have the same topping",
+      "cell 4 has its icing in 2 pieces",
+      "the label takes 16.9% of the tray",
+    ]
+  })
+}
