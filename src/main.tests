@@ -1121,3 +1121,49 @@ test "a cookie whose icing is in two pieces is named" with scenarios {
     ]
   })
 }
+
+// A few cookies on a tray that tends to pinch or stretch them.
+type Squeeze = banner | spikes | icicles | strip
+
+fn squeezed_order(squeeze: Squeeze, seed: Int) -> Text {
+  var rng = random.new(seed)
+  tray: Text = match squeeze {
+    :banner => "rectangle:300x100 --label rectangle:{100 + rng.below(195)}x{1 + rng.below(95)}"
+    :spikes => "'outline:{helpers.jagged(14, edit rng).map(p => "{p.x},{p.y}").join(" ")}'"
+    :icicles => "'{helpers.icicles(seed)}'"
+    :strip => "rectangle:3000x{1 + rng.below(300)}"
+  }
+
+  "1x60 {1 + rng.below(3)}x{5 + rng.below(55)} -t {tray} --seed {seed} --rounds 2"
+}
+
+test "the report names just the cookies whose icing is drawn in pieces" (
+  squeeze: Squeeze,
+  seed: u16,
+  rounding: Rounding,
+  rings: FewRings,
+) with scenarios {
+  set_time_limit(120s)
+  with_tool(() => {
+    (drawn, lines) =
+      designed("{squeezed_order(squeeze, seed)} --rounding {rounding} --rings {rings}")
+    var expected = List<Text>()
+    for at, cookie in drawn.cookies {
+      pieces = cookie.layers[2].loops.size
+      if pieces > 1 {
+        expected.push("cell {at + 1} has its icing in {pieces} pieces")
+      }
+    }
+
+    expect lines.filter(line => line.contains("icing")) == expected
+  })
+}
+
+test "rings that part on whole icing get no line" with scenarios {
+  hourglass = "outline:0,0 100,35 200,0 200,100 100,65 0,100"
+  with_tool(() => {
+    (drawn, lines) = designed("1x30 -t '{hourglass}'")
+    expect drawn.cookies[0].layers.map(layer => layer.loops.size) == [1, 1, 1, 1, 2]
+    expect lines.size == 2
+  })
+}
