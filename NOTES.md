@@ -17,11 +17,15 @@ None.
    exit code 2 and one line on standard error, and nothing else is written. A merely slow order is taken.
 9. The limits make no difference to the picture or the report of an order that's within them.
 10. No cell, and no part of any cookie, is on the label, and none goes all the way around it.
-11. An order without a label gives the same picture and report as it did before there were labels.
+11. An order without a label gives the same picture and report as it did before there were labels,
+    except as rule 16 allows.
 12. A cookie whose size names a topping has that topping. Every other cookie has one from `--toppings`.
 13. Naming a topping never moves a cell, or changes the cells' numbers or their misses.
 14. An order that names no topping on a size gives the same picture and report as it did before sizes
-    could name one.
+    could name one, except as rule 16 allows.
+15. The report names every cookie whose icing is in pieces, and says so of no other.
+16. An order that was drawn before the report had rule 15's lines keeps its picture, and the rest of its
+    report, unless it had both a label and a miss.
 
 ## Other rules
 - Sizes are relative diameters: a cookie twice as wide is assigned four times the area, and all of them
@@ -55,6 +59,7 @@ None.
 - A cell gets less rounding than was asked for if that would split its cookie, or take over 30% of it.
   Its icing and rings get less again if that would split them. They part only at a neck that's too
   narrow for them without any rounding, and then their corners are sharp.
+- Every piece of icing counts in the report, however small it is or close to the next.
 - A cookie's dough is always in one piece. If the gap that's left around it would close a neck, it
   gets a thinner gap.
 - Every cookie has garnish, but a long, thin one may have just one piece.

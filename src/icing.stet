@@ -1,7 +1,7 @@
 // How one cookie looks: its dough, a pool of icing, and the rings that are piped on that.
 import markup
 import ./geometry { Polygon }
-import ./rounding { Cookie }
+import ./rounding { Contour, Cookie }
 import ./svg { Pen }
 import ./toppings { Topping }
 
@@ -27,8 +27,18 @@ fn ring_margin(ring: Int, rings: Size) -> F64 { icing_margin + F64(ring) * ring_
 
 pub fn ring_width(rings: Size) -> F64 { 0.3 * ring_spacing(rings) }
 
+// The edge of the icing, with a loop for each piece that it's in.
+pub fn pool(cookie: Cookie) -> Contour { cookie.contour(icing_margin * cookie.depth) }
+
 // `seam` is the margin that keeps cookies apart. It's the same for all but the thinnest.
-pub fn draw(pen: Pen, cookie: Cookie, topping: Topping, rings: Size, seam: F64) -> Html {
+pub fn draw(
+  pen: Pen,
+  cookie: Cookie,
+  icing: Contour,
+  topping: Topping,
+  rings: Size,
+  seam: F64,
+) -> Html {
   palette = colors(topping)
   depth = cookie.depth
   edge = cookie.edge(min(seam, widest_seam * depth))
@@ -36,7 +46,7 @@ pub fn draw(pen: Pen, cookie: Cookie, topping: Topping, rings: Size, seam: F64) 
   layers.push("""
     <path d="{pen.contour_path(edge)}" fill="#d9964a"/>
     <path d="{path(pen, cookie, 0.13 * depth)}" fill="#f0c078"/>
-    <path d="{path(pen, cookie, icing_margin * depth)}" fill="{palette.icing}" stroke="{palette.edge}" stroke-width="{pen.length(0.035 * depth)}"/>
+    <path d="{pen.contour_path(icing)}" fill="{palette.icing}" stroke="{palette.edge}" stroke-width="{pen.length(0.035 * depth)}"/>
 
     """)
 

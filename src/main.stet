@@ -4,7 +4,7 @@ import io
 import ./baking { Baked }
 import ./batch { Batch, Kind, max_cookies }
 import ./item { Item }
-import ./picture
+import ./picture { Picture }
 import ./report
 import ./toppings { Choice, Menu, Topping }
 import ./tray { Place, Symmetry, Tray }
@@ -257,7 +257,7 @@ pub proof fn toppings_move_no_cell(a: Options, b: Options) {
   }
 }
 
-fn Design.svg(self, options: Options) -> Text {
+fn Design.draw(self, options: Options) -> Picture {
   style = picture.Style {
     roundness: F64(options.rounding) / 100.0,
     rings: options.rings,
@@ -268,11 +268,17 @@ fn Design.svg(self, options: Options) -> Text {
   picture.draw(@tray, @baked.tiling, @choice.toppings, style)
 }
 
-fn Design.report(self, options: Options) -> List<Text> {
-  claim result.size == 2 + @baked.misses.size + @choice.matches.size + Int(@tray.label is not none)
+fn Design.report(self, drawn: Picture, options: Options) -> List<Text> {
+  claim result.size
+    == 2
+      + @baked.misses.size
+      + @choice.matches.size
+      + drawn.icing_pieces.count(pieces => pieces > 1)
+      + Int(@tray.label is not none)
 
   report.areas(@baked, @tray, @batch, options.tolerance)
     + report.matches(@choice, @baked.tiling.borders, @tray)
+    + report.shapes(drawn.icing_pieces)
     + report.label(@tray)
 }
 
@@ -283,8 +289,9 @@ fn main() -> u8 {
     return refusal.exit_code
   }
 
-  (svg, lines) = (found.svg(options), found.report(options))
-  io.save_or_print(options.out?.path(), add => add(svg)) catch e {
+  drawn = found.draw(options)
+  lines = found.report(drawn, options)
+  io.save_or_print(options.out?.path(), add => add(drawn.svg)) catch e {
     return io.report(3, "cookies: the picture wasn't written: {e}")
   }
 

@@ -445,7 +445,9 @@ fn listed_matches(lines: [Text]) -> List<Match> {
 fn expect_matches_listed(drawn: Drawing, lines: [Text]) {
   matches = listed_matches(lines)
   count = if matches.is_empty() { "no" } else { "{matches.size.with_commas()}" }
-  expect lines[lines.size - 1 - matches.size].starts_with("{count} ")
+  heading = 1 + listed_misses(lines).size
+  expect lines[heading].starts_with("{count} ")
+  expect lines[heading + 1 + matches.size..].all(line => line.starts_with("cell "))
   expect matches.all(listed => listed.a < listed.b < drawn.cells.size)
 
   for b, cookie in drawn.cookies {

@@ -16,13 +16,17 @@ const lip = 0.03
 // `tolerance` is the part of its area by which a cell may be off.
 pub data Style { roundness: Roundness, rings: Size, has_guides: Bool, tolerance: F64 }
 
-pub fn draw(tray: Tray, tiling: Tiling, toppings: [Topping], style: Style) -> Text {
+// `icing_pieces` says how many pieces each cookie's icing is drawn in.
+pub data Picture { svg: Text, icing_pieces: List<Size> }
+
+pub fn draw(tray: Tray, tiling: Tiling, toppings: [Topping], style: Style) -> Picture {
   pen = pen_for(tray, tiling, style)
   usual_width = (tray.area() / F64(toppings.size)).sqrt()
   cookies = parallel.filled_by(toppings.size, i => Cookie.new(tiling.polygons[i], style.roundness))
+  pools = parallel.map(cookies, cookie => icing.pool(cookie))
   groups = parallel.filled_by(cookies.size, i => {
     cookie = cookies[i]
-    var layers = icing.draw(pen, cookie, toppings[i], style.rings, 0.02 * usual_width)
+    var layers = icing.draw(pen, cookie, pools[i], toppings[i], style.rings, 0.02 * usual_width)
 
     // A large cookie gets more pieces of garnish, and only somewhat larger ones.
     radius =
@@ -45,7 +49,7 @@ pub fn draw(tray: Tray, tiling: Tiling, toppings: [Topping], style: Style) -> Te
     {garnish.shapes}{draw_tray(pen, tray)}{draw_label(pen, tray)}{groups}{guides}</svg>
 
     """
-  document.xml()
+  Picture { svg: document.xml(), icing_pieces: pools.map(pool => pool.loops.size) }
 }
 
 // Moving a cell's edge by some part of its thickness changes its area by that part. So this pen

@@ -76,6 +76,20 @@ fn match_line(pair: (Size, Size), choice: Choice, lengths: Map<(Size, Size), F64
   "  cells {a + 1} and {b + 1} are both {choice.toppings[a].name}, along {shown} mm"
 }
 
+// The cookies that are misshapen.
+pub fn shapes(icing_pieces: [Size]) -> List<Text> {
+  claim result.size == icing_pieces.count(pieces => pieces > 1)
+
+  var lines = List<Text>()
+  for cookie, pieces in icing_pieces {
+    if pieces > 1 {
+      lines.push("cell {cookie + 1} has its icing in {pieces} pieces")
+    }
+  }
+
+  lines
+}
+
 // There's no line unless there's a label.
 pub fn label(tray: Tray) -> List<Text> {
   corners = tray.label else return []
