@@ -1169,3 +1169,16 @@ test "rings that part on whole icing get no line" with scenarios {
     expect lines.size == 2
   })
 }
+
+test "a splinter or a stripe is named, with its length and width" with scenarios {
+  (order, line) = each(
+    ("2x60 1x10 -s 2", "cell 3 is thin: 300.0 mm long and 3.2 mm wide"),
+    ("1x200 40x10 --label rectangle:120x48", "cell 21 is thin: 112.0 mm long and 4.8 mm wide"),
+    ("1x30 -t rectangle:300x20", "cell 1 is thin: 300.7 mm long and 20.0 mm wide"),
+    ("1x30 -t rectangle:30000x2000", "cell 1 is thin: 30066.6 mm long and 2000.0 mm wide"),
+    ("1x30 -t rectangle:300x0.1", "cell 1 is thin: 300.0 mm long and 0.1 mm wide"),
+    ("1x30 -t rectangle:300x0.099", "cell 1 is thin: 300.0 mm long and under 0.1 mm wide"),
+    ("1x30 -t rectangle:0.09x0.01", "cell 1 is thin: under 0.1 mm long and under 0.1 mm wide"),
+  )
+  with_tool(() => { expect designed(order).1.has(line) })
+}
