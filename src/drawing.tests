@@ -102,6 +102,29 @@ pub fn holds_disk(polygon: [Point], center: Point, radius: F64) -> Bool {
   geometry.contains(polygon, center) and geometry.distance_to_edge(polygon, center) > radius
 }
 
+// The diameter of the largest disk in the polygon, or up to `blur` less. Each square that might
+// hold the center of a larger one is quartered.
+pub fn width_by_search(polygon: [Point], blur: F64) -> F64 {
+  bounds = Bounds.of(polygon)
+  var centers: List<Point> = [bounds.at(0.5, 0.5)]
+  var side = (bounds.high - bounds.low).max_abs_component(), radius = 0.0
+  while side > blur / 1.5 {
+    side /= 2.0
+    steps = [point(-0.5, -0.5), point(0.5, -0.5), point(-0.5, 0.5), point(0.5, 0.5)]
+    for center in replace(edit centers, []) {
+      for step in steps {
+        p = center + step * side
+        gap = geometry.distance_to_edge(polygon, p)
+        depth = if geometry.contains(polygon, p) { gap } else { -gap }
+        radius = max(radius, depth)
+        if depth + 0.75 * side > radius { centers.push(p) }
+      }
+    }
+  }
+
+  2.0 * radius
+}
+
 // Reads the group that starts on the first line.
 fn read_cookie(lines: [Str], unit: F64) -> DrawnCookie {
   var cookie = DrawnCookie { topping: attribute(lines[0], "class") }

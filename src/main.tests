@@ -1182,3 +1182,45 @@ test "a splinter or a stripe is named, with its length and width" with scenarios
   )
   with_tool(() => { expect designed(order).1.has(line) })
 }
+
+fn read_figure(text: Str) -> F64 {
+  if text == "under 0.1" { 0.05 } else { number(text) }
+}
+
+test "the report names just the thin cells, in order and after their icing" (
+  squeeze: Squeeze,
+  seed: u16,
+) with scenarios {
+  set_time_limit(120s)
+  with_tool(() => {
+    (drawn, lines) = designed("{squeezed_order(squeeze, seed)} --toppings lemon")
+    var next = 2 + listed_misses(lines).size + listed_matches(lines).size
+    for at, cell in drawn.cells {
+      if drawn.cookies[at].layers[2].loops.size > 1 {
+        expect lines[next].starts_with("cell {at + 1} has its icing")
+        next += 1
+      }
+
+      var length = 0.0
+      for a in cell {
+        for b in cell { length = max(length, distance(a, b)) }
+      }
+
+      blur = length / 2000.0
+      width = drawing.width_by_search(cell, blur)
+      figures = lines.get(next)?.strip_prefix("cell {at + 1} is thin: ") else {
+        expect length < 8.08 * width
+        continue
+      }
+
+      (long, some(wide)) =
+        figures.trim_suffix(" mm wide").cut_text(" mm long and ") else panic("no width")
+      expect length > 7.92 * width
+      expect (read_figure(long) - length).abs() < 0.05 + blur
+      expect (read_figure(wide) - width).abs() < 0.05 + blur + drawn.grain
+      next += 1
+    }
+
+    expect lines[next..] == lines.filter(line => line.starts_with("the label takes"))
+  })
+}
