@@ -23,7 +23,8 @@ None.
 13. Naming a topping never moves a cell, or changes the cells' numbers or their misses.
 14. An order that names no topping on a size gives the same picture and report as it did before sizes
     could name one, except as rule 16 allows.
-15. The report names every cookie whose icing is in pieces, and says so of no other.
+15. The report names every cookie whose icing is in pieces and every thin cell, and says so of no
+    other.
 16. An order that was drawn before the report had rule 15's lines keeps its picture, and the rest of its
     report, unless it had both a label and a miss.
 

@@ -1,8 +1,10 @@
 // The command: it reads the order, saves or prints the picture, and reports on standard error.
 import cli
 import io
+import parallel
 import ./baking { Baked }
 import ./batch { Batch, Kind, max_cookies }
+import ./extent
 import ./item { Item }
 import ./picture { Picture }
 import ./report
@@ -274,11 +276,13 @@ fn Design.report(self, drawn: Picture, options: Options) -> List<Text> {
       + @baked.misses.size
       + @choice.matches.size
       + drawn.icing_pieces.count(pieces => pieces > 1)
+      + @baked.tiling.polygons.count(cell => extent.if_thin(cell) is not none)
       + Int(@tray.label is not none)
 
+  thin = parallel.map(@baked.tiling.polygons, cell => extent.if_thin(cell))
   report.areas(@baked, @tray, @batch, options.tolerance)
     + report.matches(@choice, @baked.tiling.borders, @tray)
-    + report.shapes(drawn.icing_pieces)
+    + report.shapes(drawn.icing_pieces, thin, @tray)
     + report.label(@tray)
 }
 

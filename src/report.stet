@@ -2,6 +2,7 @@
 import ./baking { Baked }
 import ./batch { Batch }
 import ./decimals
+import ./extent { Extent }
 import ./geometry
 import ./tiling { Border }
 import ./toppings { Choice }
@@ -76,18 +77,31 @@ fn match_line(pair: (Size, Size), choice: Choice, lengths: Map<(Size, Size), F64
   "  cells {a + 1} and {b + 1} are both {choice.toppings[a].name}, along {shown} mm"
 }
 
-// The cookies that are misshapen.
-pub fn shapes(icing_pieces: [Size]) -> List<Text> {
-  claim result.size == icing_pieces.count(pieces => pieces > 1)
+// The cookies that are misshapen. Each list has an item for each cookie.
+pub fn shapes(icing_pieces: [Size], thin: [Extent?], tray: Tray) -> List<Text> {
+  require icing_pieces.size == thin.size
+  claim result.size
+    == icing_pieces.count(pieces => pieces > 1) + thin.count(cell => cell is not none)
 
   var lines = List<Text>()
   for cookie, pieces in icing_pieces {
     if pieces > 1 {
       lines.push("cell {cookie + 1} has its icing in {pieces} pieces")
     }
+
+    if thin[cookie] is some(cell) {
+      (length, width) = (figure_mm(cell.length, tray), figure_mm(cell.width, tray))
+      lines.push("cell {cookie + 1} is thin: {length} mm long and {width} mm wide")
+    }
   }
 
   lines
+}
+
+// A cell that's just 0.1 mm wide may be measured as a hair less.
+fn figure_mm(radii: F64, tray: Tray) -> Text {
+  mm = radii * tray.radius_mm
+  if mm < 0.1 * (1.0 - 2.0 * extent.accuracy) { "under 0.1" } else { mm.to_fixed(1) }
 }
 
 // There's no line unless there's a label.
