@@ -1224,3 +1224,14 @@ test "the report names just the thin cells, in order and after their icing" (
     expect lines[next..] == lines.filter(line => line.starts_with("the label takes"))
   })
 }
+
+test "five cookies around a banner have no miss, on any of twenty seeds" with scenarios {
+  set_time_limit(120s)
+  order = "5x30 -t rectangle:240x160 --label rectangle:200x20 --seed {each(1..=20)}"
+  with_tool(() => {
+    (drawn, lines) = designed(order)
+    expect lines[0] == "5 cells, all within 1% of their areas"
+    expect drawn.cells.all(cell => (geometry.area(cell) / 6880.0 - 1.0).abs() < 0.011)
+    expect_cookies_around_label(drawn)
+  })
+}
