@@ -99,3 +99,30 @@ test "cookies reach their areas in a comb, where walls cross the gaps" {
 }
 
 test "a speck is refused" { expect baked("circle:300", "1x1e6 1x1", 1) fails :too_small }
+
+type Few = Int where 2 <= it <= 8
+type BannerWidth = Int where 100 <= it <= 220
+type BannerHeight = Int where 5 <= it <= 40
+
+test "a few like cookies have no miss around any banner" (
+  count: Few,
+  width: BannerWidth,
+  height: BannerHeight,
+  seed: u16,
+) {
+  set_time_limit(120s)
+  tray = helpers.labeled("rectangle:240x160", "rectangle:{width}x{height}")
+  settings = Settings { seed, rounds: 60, tolerance: 0.01 }
+  expect bake(tray, helpers.order("{count}x30", 1), settings).misses == []
+}
+
+test "cookies of mixed sizes have no miss around a long label, on trays of other shapes too" {
+  set_time_limit(120s)
+  (kinds, shape, label, seed) = each(
+    ("2x60 2x20 1x40", "rectangle:300x100", "rectangle:132x31", 15),
+    ("3x20 3x60", "oval:300x100", "oval:152x27", 16),
+    ("4x20 1x60", "star:6:240", "star:4:140", 82),
+  )
+  settings = Settings { seed, rounds: 60, tolerance: 0.01 }
+  expect bake(helpers.labeled(shape, label), helpers.order(kinds, 1), settings).misses == []
+}
