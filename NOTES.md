@@ -34,7 +34,8 @@ None.
 - An order whose counts or tray don't suit its symmetry is refused. No cookie is added or dropped.
 - Differing neighbors come before symmetric toppings, as when a cookie touches its own turned copy.
 - The search keeps the arrangement with the fewest misses, then the one whose worst miss is least, then
-  the roundest. So `--tolerance` can change which you get.
+  the roundest. So `--tolerance` can change which you get. Of the further tries around a label, it
+  passes over any with a miss that's larger than the worst that it had before them.
 - A circle or an oval is a polygon of at least 180 sides, and areas are shares of that polygon.
 - The width of a polygon, a star or a flower is that of the circle through its tips. In an outline, y
   points down the page.

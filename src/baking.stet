@@ -12,6 +12,21 @@ import ./wedge
 // How many scatterings are tried before settling for one with misses, or giving up.
 const max_starts = 8
 
+// If those all miss around a label, loose scatterings are tried too. They don't stop at the first
+// that fits, since its cells may be far from round.
+const least_retries = 100
+const max_retries = 400
+
+// The rounds that each retry in turn is relaxed for. More give plumper cells, but less variety.
+const retry_relaxations = [16, 0, 1, 0, 4, 0, 1, 0]
+
+// A retry that hasn't settled in this many rounds seldom does.
+const max_retry_rounds = 30
+
+// The retries may cost this much in all, which is a second or two on one core. It isn't measured by
+// the clock, since the same command has to draw the same picture.
+const retry_budget = 400_000
+
 // A cell has to be far wider than the distance within which corners are merged.
 const least_area = (100.0 * precision).powi(2)
 
@@ -60,23 +75,32 @@ fn measure(take tiling: Tiling, targets: [F64], tolerance: F64) -> Baked {
   Baked { tiling, targets, areas, misses }
 }
 
-// Lower is better. The number of misses counts most, then the worst of them, and only then how far
-// the cells are from round.
-fn Baked.faults(self) -> (Int, F64, F64) {
+// As a part of that cell's target. It's 0 if there's no miss.
+fn Baked.worst_miss(self) -> F64 {
   var worst = 0.0
   for cookie in @misses {
     worst = max(worst, (@areas[cookie] / @targets[cookie] - 1.0).abs())
   }
+
+  worst
+}
+
+// Lower is better. The number of misses counts most, then the worst of them, and only then how far
+// the cells are from round.
+fn Baked.faults(self) -> (Int, F64, F64) {
+  claim result.0 == @misses.size
 
   var stretch = 0.0
   for cookie, polygon in @tiling.polygons {
     stretch += (geometry.perimeter(polygon).powi(2) / @areas[cookie]).powi(4)
   }
 
-  (@misses.size, worst, stretch)
+  (@misses.size, @worst_miss(), stretch)
 }
 
 fn keep_better(edit best: Baked?, take found: Baked) {
+  claim if old best is some(had) { best is some(kept) and kept.misses.size <= had.misses.size }
+
   if best is some(kept) and kept.faults() <= found.faults() { return }
   best = found
 }
@@ -105,7 +129,48 @@ pub fn bake(tray: Tray, batch: Batch, settings: Settings) -> Baked {
     finish(edit layout, targets, settings, edit best)
   }
 
-  best else fail Problem.not_found
+  usual = best else fail Problem.not_found
+  retried(usual, tray, batch, settings)
+}
+
+// Well-spaced disks tend to relax into the same few arrangements. If in those the label cuts a
+// large scrap off a cell, every start misses alike. So these starts are loose, and most are barely
+// relaxed.
+fn retried(usual: Baked, tray: Tray, batch: Batch, settings: Settings) -> Baked {
+  proved require usual.is_measured_against(usual.targets, settings.tolerance)
+  claim result.is_measured_against(usual.targets, settings.tolerance)
+
+  // Only an order with both a label and a miss can change, and it never gets more misses.
+  claim if tray.label is none or usual.misses.is_empty() { identical(result, usual) }
+  claim result.misses.size <= usual.misses.size
+
+  if tray.label is none or usual.misses.is_empty() { return usual }
+
+  var best: Baked? = usual
+  brief = Settings { ..settings, rounds: min(settings.rounds, max_retry_rounds) }
+  for start in 0..min(max_retries, retry_budget / retry_cost(tray, batch)) {
+    invariant best is some(kept) and kept.misses.size <= usual.misses.size
+
+    if start >= least_retries and best is some(found) and found.misses.is_empty() { break }
+    var rng = random.stream(settings.seed, max_starts + start), tried: Baked? = none
+    var layout = Layout.new(tray, batch, scatter.loosely(tray, batch, edit rng))
+    layout.relax(min(retry_relaxations[start % retry_relaxations.size], brief.rounds))
+    finish(edit layout, usual.targets, brief, edit tried)
+
+    // A loose start may have fewer misses only because one small cell takes all the error.
+    if tried is some(found) and found.worst_miss() <= usual.worst_miss() {
+      keep_better(edit best, found)
+    }
+  }
+
+  best else usual
+}
+
+// Each cell is cut from the whole tray, and may be cut by every other. Then the checks compare each
+// pair of a cell's corners. The numbers come from timing many kinds of order.
+fn retry_cost(tray: Tray, batch: Batch) -> Int {
+  corners = tray.rims().sum(rim => rim.size)
+  batch.size() * (100 + corners) * (30 + batch.orbit_count()) / 30 + corners * corners / 40
 }
 
 // Balances the areas, and offers each tiling that results to `best`. One pass is enough unless

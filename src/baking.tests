@@ -126,3 +126,18 @@ test "cookies of mixed sizes have no miss around a long label, on trays of other
   settings = Settings { seed, rounds: 60, tolerance: 0.01 }
   expect bake(helpers.labeled(shape, label), helpers.order(kinds, 1), settings).misses == []
 }
+
+test "retrying around a label gives neither more misses nor a larger one" (
+  count: Few,
+  width: BannerWidth,
+  is_adjusted: Bool,
+  seed: u16,
+) {
+  set_time_limit(120s)
+  tray = helpers.labeled("rectangle:240x160", "rectangle:{width}x10")
+  batch = helpers.order("{count}x60 1x10", 1)
+  settings = Settings { seed, rounds: Size(Int(is_adjusted)), tolerance: 0.05 }
+  usual = bake(tray, batch, settings)
+  again = retried(usual, tray, batch, Settings { ..settings, seed: Int(seed) + 1 })
+  expect again.misses.size <= usual.misses.size and again.worst_miss() <= usual.worst_miss()
+}

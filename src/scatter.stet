@@ -40,6 +40,15 @@ pub fn scatter(tray: Tray, batch: Batch, edit rng: random.Rng) -> List<Site> {
   sites
 }
 
+// Returns a site for each orbit, anywhere on the tray, however crowded.
+pub fn loosely(tray: Tray, batch: Batch, edit rng: random.Rng) -> List<Site> {
+  spots = Spots.new(tray.rims())
+  List.filled_by(batch.orbit_count(), orbit => {
+    center = if batch.is_center(orbit) { geometry.origin } else { spots.pick(edit rng) }
+    Site { center, weight: 0.0 }
+  })
+}
+
 fn roomy_spot(
   tray: Tray,
   spots: Spots,
