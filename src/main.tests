@@ -1235,3 +1235,34 @@ test "five cookies around a banner have no miss, on any of twenty seeds" with sc
     expect_cookies_around_label(drawn)
   })
 }
+
+const clipped_triangle = "47.5,1.3 72.5,1.3 117.1,78.5 104.6,100.1 15.4,100.1 2.9,78.5"
+
+const rounded_hexagon = """
+  277.1,69.6 277.5,70 352.5,199.9 352.7,200.4 352.7,200.9 352.7,201.4 352.5,201.9 277.5,331.8
+  277.1,332.2 276.7,332.6 276.2,332.8 275.7,332.8 125.7,332.8 125.2,332.8 124.7,332.6 124.3,332.2
+  124,331.8 49,201.9 48.8,201.4 48.7,200.9 48.8,200.4 49,199.9 124,70 124.3,69.6 124.7,69.3
+  125.2,69.1 125.7,69 275.7,69 276.2,69.1 276.7,69.3
+  """
+
+test "a typed tray or label that's near its symmetry is drawn from any first corner"
+    with scenarios {
+  set_time_limit(120s)
+  (order, outline) =
+    each(("6x30 -s 3 -t", clipped_triangle), ("12x30 -s 6 -t circle:500 --label", rounded_hexagon))
+  corners = outline.words().list()
+  with_tool(() => {
+    for first in 0..corners.size {
+      (_, lines) = designed("{order} 'outline:{(corners[first..] + corners[..first]).join(" ")}'")
+      expect lines[0].ends_with("all within 1% of their areas")
+      expect lines.any(line => line.starts_with("the label takes")) == order.ends_with("--label")
+    }
+  })
+}
+
+test "a typed tray with one corner a millimeter out is refused" with scenarios {
+  with_tool(() => {
+    expect run_command("6x30 -s 3 -t 'outline:{clipped_triangle.replace("47.5,1.3", "47.5,0.3")}'")
+      == refused("--tray: the outline doesn't have that symmetry")
+  })
+}
