@@ -168,3 +168,60 @@ test "a place is two finite numbers" {
   expect Place.read("-1.5,2e1") == Place { mm: point(-1.5, 20.0) }
   expect Place.read(each("", "1", "1,", "1,2,3", "1 2", "x,1", "nan,1", "1,inf", "1e999,1")) is none
 }
+
+// In thousandths of a percent of the radius. The allowance is 100.
+type Shake = Int where 0 <= it <= 200
+
+// Moves each corner by just that much, in any direction.
+fn shaken(corners: [Point], shake: Int, edit rng: random.Rng) -> Polygon {
+  var radius = 0.0
+  for corner in corners { radius = max(radius, corner.length()) }
+  corners.map(corner => corner + direction(rng.below(360), 360) * (1e-5 * F64(shake) * radius))
+}
+
+fn is_taken(corners: [Point], symmetry: Symmetry) -> Bool {
+  description = "outline:{corners.map(p => "{p.x},{p.y}").join(" ")}"
+  tray = Tray.read(description, symmetry) catch :not_symmetric { return false }
+  for i, p in tray.outline {
+    image = tray.outline[(i + tray.outline.size / symmetry) % tray.outline.size]
+    expect distance(p.rotate(direction(1, symmetry)), image) < 1e-12
+  }
+
+  // The outline may move by 0.1%, and the center that the two are laid on by about as much.
+  outline = tray.outline.map(p => geometry.centroid(corners) + p * tray.radius_mm)
+  expect corners.all(p => geometry.distance_to_edge(outline, p) < 0.0025 * tray.radius_mm)
+  expect outline.all(p => geometry.distance_to_edge(corners, p) < 0.0025 * tray.radius_mm)
+  true
+}
+
+test "the same corners get the same verdict, from any start and either way around" (
+  symmetry: Turns,
+  shake: Shake,
+  seed: u32,
+) {
+  set_time_limit(120s)
+  var rng = random.new(seed)
+  corners = shaken(symmetric_outline(symmetry, edit rng), shake, edit rng)
+  verdict = is_taken(corners, symmetry)
+  for first in 0..corners.size {
+    retyped = corners[first..] + corners[..first]
+    expect is_taken(retyped, symmetry) == verdict
+    expect is_taken(retyped.reversed(), symmetry) == verdict
+  }
+}
+
+// Here the last digits of the sums would decide, and they depend on the order of the corners.
+test "the verdict is the same from any start at the very edge of the allowance" (seed: u32) {
+  set_time_limit(120s)
+  var rng = random.new(seed)
+  var taken = around(6, 200.0, _ => 1.0), refused = shaken(taken, 5000, edit rng)
+  for _ in 0..60 {
+    between = List.filled_by(6, i => taken[i].mix(refused[i], 0.5))
+    if is_taken(between, 3) { taken = between } else { refused = between }
+  }
+
+  for first in 0..6 {
+    expect is_taken((taken[first..] + taken[..first]).reversed(), 3)
+    expect not is_taken((refused[first..] + refused[..first]).reversed(), 3)
+  }
+}
