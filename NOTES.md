@@ -27,6 +27,7 @@ None.
     other.
 16. An order that was drawn before the report had rule 15's lines keeps its picture, and the rest of its
     report, unless it had both a label and a miss.
+17. The same corners get the same verdict on their symmetry, from any start and in either direction.
 
 ## Other rules
 - Sizes are relative diameters: a cookie twice as wide is assigned four times the area, and all of them

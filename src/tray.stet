@@ -33,14 +33,16 @@ pub table Problem | message: Str {
 }
 
 pub fn Tray.read(description: Str, symmetry: Symmetry) -> Tray {
-  corners = read_shape(description, symmetry)
+  corners = in_order(read_shape(description, symmetry))
   (outline, radius_mm) = normalized(corners) else fail Problem.not_simple
   if not geometry.is_simple(outline, 10.0 * precision) { fail Problem.not_simple }
-  slack = if description.starts_with("outline:") { symmetry_slack } else { precision }
-  exact = made_symmetric(without_straight_corners(outline), symmetry, slack)
-    else fail Problem.not_symmetric
-  if not geometry.is_simple(exact, 10.0 * precision) { fail Problem.not_simple }
-  Tray { outline: exact, symmetry, radius_mm }
+  is_typed = description.starts_with("outline:")
+  slack = if is_typed { symmetry_slack } else { precision }
+
+  // This first try decides only how a typed outline is drawn. Any that it takes, the second would.
+  var exact = made_symmetric(without_straight_corners(outline), symmetry, slack)
+  if exact is none and is_typed { exact = made_symmetric_any_way(corners, symmetry) }
+  Tray { outline: exact else fail Problem.not_symmetric, symmetry, radius_mm }
 }
 
 // Millimeters right of the tray's leftmost point and below its topmost, written as in 200,40.
@@ -160,13 +162,17 @@ fn heart(width: F64) -> Polygon {
   corners.map(p => p * (width / (1.0 + 2.0 * lobe_radius)))
 }
 
-// Centers the corners, scales them to radius 1 and puts them in order. Also returns the old radius.
-fn normalized(take corners: Polygon) -> (Polygon, F64)? {
+// Drops repeated corners, and puts the inside on the left.
+fn in_order(take corners: Polygon) -> Polygon {
   corners.dedup()
   if corners.size > 1 and corners.first() == corners.last() { _ = corners.pop() }
-  if corners.size < 3 { return none }
   if geometry.area(corners) < 0.0 { corners.reverse() }
+  corners
+}
 
+// Centers the corners and scales them to radius 1. Also returns the old radius.
+fn normalized(corners: [Point]) -> (Polygon, F64)? {
+  if corners.size < 3 { return none }
   center = geometry.centroid(corners)
   var radius = 0.0
   for corner in corners { radius = max(radius, distance(corner, center)) }
@@ -186,21 +192,43 @@ fn without_straight_corners(outline: [Point]) -> Polygon {
   kept
 }
 
-// Repeats the first part of the outline exactly, or returns none if the rest is more than `slack`
-// from that.
+fn started_at(corners: [Point], first: Int) -> Polygon { corners[first..] + corners[..first] }
+
+// Looks for a symmetric outline that's near a typed one. The answer is the same to the last digit
+// whichever corner comes first, since all the sums start from the leftmost.
+fn made_symmetric_any_way(corners: [Point], symmetry: Symmetry) -> Polygon? {
+  leftmost = corners.find_min_by(p => (p.x, p.y)) else panic("no corners")
+  (outline, _) = try normalized(started_at(corners, leftmost))
+
+  // The extra covers an outline that only passed by the rounding of sums from another corner.
+  slack = symmetry_slack * (1.0 + 1e-6)
+  bends = without_straight_corners(outline)
+  for first in 0..bends.size {
+    if made_symmetric(started_at(bends, first), symmetry, slack) is some(exact) { return exact }
+  }
+
+  none
+}
+
+// Repeats the first part of the outline exactly, or returns none if that can't stand in for it.
 fn made_symmetric(outline: [Point], symmetry: Symmetry, slack: F64) -> Polygon? {
   if symmetry == 1 { return copy outline }
-  period = corners_before(outline[0].rotate(direction(1, symmetry)), outline, slack)
+  period = try corners_before(outline[0].rotate(direction(1, symmetry)), outline, slack)
   if period == 0 { return none }
   exact = List.filled_by(period * symmetry, i => {
     outline[i % period].rotate(direction(i / period, symmetry))
   })
 
-  if keep_together(outline, exact, slack) { exact } else { none }
+  if can_stand_in(exact, outline, slack) { exact } else { none }
 }
 
-// How many corners the outline passes before it gets to `p`, or as near as it comes.
-fn corners_before(p: Point, outline: [Point], slack: F64) -> Int {
+fn can_stand_in(exact: [Point], outline: [Point], slack: F64) -> Bool {
+  keep_together(outline, exact, slack) and geometry.is_simple(exact, 10.0 * precision)
+}
+
+// How many corners the outline passes before it gets to `p`, or none if it doesn't come within
+// `slack`.
+fn corners_before(p: Point, outline: [Point], slack: F64) -> Int? {
   corner = outline.find_min_by(other => distance(p, other)) else panic("no corners")
   if distance(p, outline[corner]) <= slack { return corner }
 
@@ -208,7 +236,8 @@ fn corners_before(p: Point, outline: [Point], slack: F64) -> Int {
     geometry.distance_to_segment(p, outline[i], geometry.next_corner(outline, i))
   })
 
-  1 + (gaps.find_min_by(gap => gap) else panic("no edges"))
+  edge = gaps.find_min_by(gap => gap) else panic("no edges")
+  if gaps[edge] <= slack { edge + 1 } else { none }
 }
 
 // Whether two outlines that start at one point stay within `slack` of each other all the way
