@@ -225,3 +225,34 @@ test "the verdict is the same from any start at the very edge of the allowance" 
     expect not is_taken((refused[first..] + refused[..first]).reversed(), 3)
   }
 }
+
+type Allowed = Int where 0 <= it <= 99
+type Period = Int where 2 <= it <= 6
+
+test "corners that are within the allowance of a symmetric outline are taken" (
+  symmetry: Turns,
+  period: Period,
+  shake: Allowed,
+  seed: u32,
+) {
+  var rng = random.new(seed), corners = List<Point>()
+  reaches = List.filled_by(period, _ => 0.5 + 0.5 * rng.float())
+  shape = shaken(around(period * symmetry, 200.0, i => reaches[i % period]), shake, edit rng)
+  for i, corner in shape {
+    corners.push(corner)
+
+    // A corner that's typed on a slanted side is never quite in line.
+    if rng.chance(0.2) {
+      corners.push(corner.mix(geometry.next_corner(shape, i), 0.3) + point(1e-4, 1e-4))
+    }
+  }
+
+  expect is_taken(corners, symmetry)
+}
+
+// Each corner is 0.099% or 0.101% of the radius from that of the nearest square.
+test "a typed rectangle is a square just within the allowance" {
+  (width, is_square) = each((100.198, true), (100.202, false))
+  corners = [point(0.0, 0.0), point(width, 0.0), point(width, 100.0), point(0.0, 100.0)]
+  expect is_taken(corners, 4) == is_square
+}
