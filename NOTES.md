@@ -42,6 +42,8 @@ None.
   points down the page.
 - A typed outline may be off its symmetry by 0.1% of its radius, and is then made exactly symmetric.
   Only its shape counts, and not where its corners were typed. A named shape gets no such allowance.
+  An outline that needs over 0.099% may be refused. So may one that needs about half of that, if it
+  has a dent or a bump where its turned copies have no corner.
 - A symmetry is at most 360, as is a number of sides, points or petals.
 - An option whose value is too long for 64 bits is said to be out of range, without the range.
 - A cookie whose share is under 1e-10 of the square of the tray's radius is refused as too small.

@@ -1,6 +1,7 @@
 // The outlines of the tray and its label: reading them, and checking that they have the symmetry
 // that was asked for.
 import ./geometry { Bounds, Point, Polygon, direction, distance, point }
+import ./symmetrize
 
 // How many times the pattern repeats around the center.
 pub type Symmetry = Int where 1 <= it <= 360
@@ -10,6 +11,10 @@ pub const precision = 1e-7
 
 // How far a typed outline may be from its symmetric place, since a third of a turn can't be typed.
 const symmetry_slack = 1e-3
+
+// A typed outline is fitted with up to this many of its straightest corners left out. Trying more
+// would be slow on a traced curve, where they're all nearly straight.
+const max_spare_corners = 50
 
 // A curved outline is cut into at least this many straight edges.
 const curve_edges = 180
@@ -205,6 +210,29 @@ fn made_symmetric_any_way(corners: [Point], symmetry: Symmetry) -> Polygon? {
   bends = without_straight_corners(outline)
   for first in 0..bends.size {
     if made_symmetric(started_at(bends, first), symmetry, slack) is some(exact) { return exact }
+  }
+
+  fitted(outline, symmetry, slack)
+}
+
+// Each part of an outline may be within `slack` of a symmetric one, and twice that from the other
+// parts. So this moves them all. A corner with no turned copies has to be left out first.
+fn fitted(outline: [Point], symmetry: Symmetry, slack: F64) -> Polygon? {
+  var kept = copy outline
+  for _ in 0..=min(max_spare_corners, outline.size - 3) {
+    if symmetrize.fit(kept, symmetry, slack) is some(fit) {
+      typed = started_at(outline, outline.find(kept[0]) else panic("not a corner"))
+      if can_stand_in(fit.corners, typed.map(p => p - fit.center), slack) { return fit.corners }
+    }
+
+    bulges = List.filled_by(kept.size, i => {
+      before = kept[(i + kept.size - 1) % kept.size]
+      geometry.distance_to_segment(kept[i], before, geometry.next_corner(kept, i))
+    })
+
+    straightest = bulges.find_min_by(bulge => bulge) else panic("no corners")
+    if bulges[straightest] > 2.0 * slack { break }
+    _ = kept.remove(straightest)
   }
 
   none
