@@ -82,7 +82,56 @@ test "an order that can't be filled is refused, and nothing is written" with sce
       == refused("--tray: the outline doesn't have that symmetry")
     expect run_command("1x1e9 1x1 -o old.svg")
       == refused("the smallest cookie is too small a part of the tray to draw")
+    expect run_command("7x50 1x20 -s 6 -o old.svg") == refused(
+      "each count has to be a multiple of 6 for that symmetry, apart from one extra cookie for the center"
+    )
+    expect run_command("6x40 -t 'outline:0,0 200,200 200,0 0,100' -o old.svg")
+      == refused("--tray: the outline has to enclose an area, without crossing or touching itself")
+    expect run_command("8x30 -s 4 -t rectangle:100.05x100 -o old.svg")
+      == refused("--tray: the outline doesn't have that symmetry")
+    expect run_command("1x1000000 1x1 -o old.svg")
+      == refused("the smallest cookie is too small a part of the tray to draw")
     expect read_file("old.svg") == "an older picture"
+  })
+}
+
+test "an order that's saved gets its report, and prints nothing" with scenarios {
+  (order, line) = each(
+    (
+      "1x20 2x10 -s 2 -t rectangle:60x10 --rounds 0",
+      "  cell 3 (size 20) is 26.97% too small: 292.1 mm², not 400.0",
+    ),
+    (
+      "2x40:lemon -s 2 --label circle:100",
+      "1 pair of neighbors has the same topping, which is unavoidable:",
+    ),
+    ("1x30 -t rectangle:300x0.05", "cell 1 is thin: 300.0 mm long and under 0.1 mm wide"),
+  )
+  with_tool(() => {
+    result = run_command("{order} -o new.svg")
+    expect result.exit_code == 0 and result.stdout == "" and result.stderr.lines().has(line)
+    expect Drawing.read(read_file("new.svg") else panic("nothing was saved")).cookies.size > 0
+  })
+}
+
+// Each order has the fault that it's told of, and one that comes later in the list.
+test "an order with several faults is told of the first" with scenarios {
+  with_tool(() => {
+    for (order, start) in [
+      ("6x0 -t blob", "COOKIES must be"),
+      ("200000x1 -t blob", "--tray: expected"),
+      ("200000x1 -s 6", "an order can have at most"),
+      ("8000x1 -s 6 --rings 100", "each count has to be"),
+      ("6000x1:mint --rings 100", "a picture can have at most"),
+      ("1x40:mint --label circle:9", "the topping after"),
+      ("1x40 -s 2 --label circle:9 --label-at 9,9", "--label-at can't be used"),
+      ("1x40 -s 2 --label circle:9", "--label needs at least two"),
+      ("3x40 -s 2 --label blob", "--label leaves no room"),
+      ("1x1e9 1x1 --label circle:900", "--label: it has to be wholly inside"),
+    ] {
+      result = run_command(order)
+      expect result.exit_code == 2 and result.stderr.starts_with("cookies: {start}")
+    }
   })
 }
 
@@ -195,7 +244,9 @@ test "an order that no seed can fill is told to try closer sizes" with scenarios
 
 test "a picture that can't be saved is an error" with scenarios {
   with_tool(() => {
-    expect run_command("2x40 -o missing/tray.svg").exit_code == 3
+    result = run_command("2x40 -o missing/tray.svg")
+    expect result.exit_code == 3 and result.stdout == "" and read_file("missing/tray.svg") is none
+    expect result.stderr.starts_with("cookies: the picture wasn't written: ")
   })
 }
 
