@@ -21,6 +21,13 @@ pub fn labeled(shape: Str, label: Str, place: Str = "", symmetry: Symmetry = 1) 
   tray
 }
 
+pub fn area_mm(description: Str, symmetry: Symmetry) -> F64 {
+  tray = Tray.read(description, symmetry)
+  tray.square_mm(tray.area())
+}
+
+pub fn is_near(actual: F64, expected: F64) -> Bool { (actual / expected - 1.0).abs() < 1e-3 }
+
 pub type Corners = Int where 4 <= it <= 14
 
 // A polygon with spikes, notches and necks at random.

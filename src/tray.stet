@@ -1,6 +1,7 @@
 // The outlines of the tray and its label: reading them, and checking that they have the symmetry
 // that was asked for.
-import ./geometry { Bounds, Point, Polygon, direction, distance, point }
+import ./geometry { Bounds, Point, Polygon, direction, distance }
+import ./shapes { Problem }
 import ./symmetrize
 
 // How many times the pattern repeats around the center.
@@ -16,9 +17,6 @@ const symmetry_slack = 1e-3
 // would be slow on a traced curve, where they're all nearly straight.
 const max_spare_corners = 50
 
-// A curved outline is cut into at least this many straight edges.
-const curve_edges = 180
-
 // The outline has its center of mass at the origin, and its farthest corner at distance 1.
 pub type Tray {
   pub readonly outline: Polygon,
@@ -27,21 +25,11 @@ pub type Tray {
   pub readonly label: Polygon? = none,  // The place that's kept clear of cookies.
 }
 
-pub table Problem | message: Str {
-  unknown_shape   | "expected circle:WIDTH, oval:WIDTHxHEIGHT, rectangle:WIDTHxHEIGHT, polygon:SIDES:WIDTH, star:POINTS:WIDTH, flower:PETALS:WIDTH, heart:WIDTH or 'outline:X,Y X,Y X,Y ...'"
-  bad_length      | "a length has to be a number above 0"
-  bad_count       | "the number of sides, points or petals has to be from 3 to 360"
-  bad_corner      | "a corner has to be two numbers, as in 10,-25.5"
-  not_simple      | "the outline has to enclose an area, without crossing or touching itself"
-  not_symmetric   | "the outline doesn't have that symmetry"
-  not_inside      | "it has to be wholly inside the tray, without touching the tray's outline"
-}
-
 pub fn Tray.read(description: Str, symmetry: Symmetry) -> Tray {
-  corners = in_order(read_shape(description, symmetry))
+  corners = in_order(shapes.read(description, symmetry))
   (outline, radius_mm) = normalized(corners) else fail Problem.not_simple
   if not geometry.is_simple(outline, 10.0 * precision) { fail Problem.not_simple }
-  is_typed = description.starts_with("outline:")
+  is_typed = shapes.is_typed(description)
   slack = if is_typed { symmetry_slack } else { precision }
 
   // This first try decides only how a typed outline is drawn. Any that it takes, the second would.
@@ -61,7 +49,7 @@ pub Place is FromText {
   misfit = "must be two finite numbers, as in 200,40"
 
   fn read(text: Str) -> Place? {
-    Place { mm: read_corner(text) catch _ { return none } }
+    Place { mm: shapes.read_corner(text) catch _ { return none } }
   }
 }
 
@@ -86,86 +74,6 @@ pub fn Tray.rims(self) -> List<Polygon> {
 pub fn Tray.area(self) -> F64 { @rims().sum(rim => geometry.area(rim)) }
 
 pub fn Tray.square_mm(self, area: F64) -> F64 { area * @radius_mm * @radius_mm }
-
-// Returns the corners in millimeters, with y pointing down the page.
-fn read_shape(description: Str, symmetry: Symmetry) -> Polygon {
-  match description.split(':').list() {
-    ["circle", width] => around(curve_edges.round_up(symmetry), read_length(width), _ => 1.0)
-    ["oval", size] => {
-      stretch = read_size(size)
-      around(curve_edges.round_up(symmetry), 1.0, _ => 1.0).map(p => p.times(stretch))
-    }
-    ["rectangle", size] => {
-      far = read_size(size)
-      [geometry.origin, point(far.x, 0.0), far, point(0.0, far.y)]
-    }
-    ["polygon", sides, width] => around(read_count(sides), read_length(width), _ => 1.0)
-    ["star", points, width] => star(read_count(points), read_length(width))
-    ["flower", petals, width] => flower(read_count(petals), read_length(width))
-    ["heart", width] => heart(read_length(width))
-    ["outline", corners] => corners.words().map(corner => read_corner(corner))
-    else => fail Problem.unknown_shape
-  }
-}
-
-fn read_length(text: Str) -> F64 {
-  length = text.to_float() else fail Problem.bad_length
-  if not (0.0 < length < F64.infinity()) { fail Problem.bad_length }
-  length
-}
-
-fn read_size(text: Str) -> Point {
-  (width, some(height)) = text.cut('x') else fail Problem.unknown_shape
-  point(read_length(width), read_length(height))
-}
-
-fn read_count(text: Str) -> Int {
-  count = text.to_int() else fail Problem.bad_count
-  if not (3 <= count <= 360) { fail Problem.bad_count }
-  count
-}
-
-fn read_corner(text: Str) -> Point {
-  (x, some(y)) = text.cut(',') else fail Problem.bad_corner
-  corner =
-    point(x.to_float() else fail Problem.bad_corner, y.to_float() else fail Problem.bad_corner)
-  if not corner.is_finite() { fail Problem.bad_corner }
-  corner
-}
-
-// Corners at equal angles, starting from the top. `reach` gives each one's share of the radius.
-fn around(count: Size, width: F64, reach: fn(Int) -> F64) -> Polygon {
-  List.filled_by(count, i => point(0.0, -width / 2.0 * reach(i)).rotate(direction(i, count)))
-}
-
-// The notches go 30% deeper than the straight line from one tip to the next.
-fn star(points: Int, width: F64) -> Polygon {
-  notch = 0.7 * direction(1, 2 * points).x
-  around(2 * points, width, i => if i % 2 == 0 { 1.0 } else { notch })
-}
-
-fn flower(petals: Int, width: F64) -> Polygon {
-  edges_per_petal = 2 * max(6, curve_edges.ceil_div(2 * petals))
-  depth = min(0.3, 1.5 / F64(petals))
-  around(petals * edges_per_petal, width, i => {
-    swell = direction(i, 2 * edges_per_petal).x.abs()
-    1.0 - depth * (1.0 - swell)
-  })
-}
-
-// A square on its corner, with a lobe on each upper side.
-fn heart(width: F64) -> Polygon {
-  lobe_radius = (0.5).sqrt()
-  steps = curve_edges / 3
-  var right = List<Point>()
-  for i in 1..=steps {
-    right.push(point(0.5, -0.5) + point(-0.5, -0.5).rotate(direction(i, 2 * steps)))
-  }
-
-  left = right.reversed().map(p => point(-p.x, p.y))
-  corners = right + [point(0.0, 1.0)] + left + [point(0.0, -1.0)]
-  corners.map(p => p * (width / (1.0 + 2.0 * lobe_radius)))
-}
 
 // Drops repeated corners, and puts the inside on the left.
 fn in_order(take corners: Polygon) -> Polygon {

@@ -1,23 +1,6 @@
 import random
-import ./helpers { labeled }
-
-fn area_mm(description: Str, symmetry: Symmetry) -> F64 {
-  tray = Tray.read(description, symmetry)
-  tray.square_mm(tray.area())
-}
-
-fn is_near(actual: F64, expected: F64) -> Bool { (actual / expected - 1.0).abs() < 1e-3 }
-
-test "shapes have the areas that their sizes say" {
-  expect is_near(area_mm("circle:200", 7), 31_416.0)
-  expect is_near(area_mm("oval:200x100", 2), 15_708.0)
-  expect is_near(area_mm("rectangle:30x20", 2), 600.0)
-  expect is_near(area_mm("polygon:6:200", 3), 25_981.0)
-  expect is_near(area_mm("star:6:200", 6), 0.7 * 25_981.0)
-  expect is_near(area_mm("star:3:200", 3), 0.7 * 12_990.0)
-  expect is_near(area_mm("heart:241.42", 1), 35_708.0)
-  expect 0.7 * 31_416.0 < area_mm("flower:6:200", 6) < 31_416.0
-}
+import ./geometry { point }
+import ./helpers { area_mm, is_near, labeled }
 
 test "an outline may run either way, repeat a corner, or have one on a straight side" {
   corners =
@@ -100,13 +83,6 @@ test "a tray without the symmetry is refused" {
   expect Tray.read("polygon:100:300", 3) fails :not_symmetric
   expect Tray.read("heart:100", 2) fails :not_symmetric
   expect Tray.read("outline:0,0 100,0 50,85", 3) fails :not_symmetric
-}
-
-test "a malformed tray is refused" {
-  expect Tray.read(each("", "blob:3", "circle", "circle:1:2", "oval:3"), 1) fails :unknown_shape
-  expect Tray.read("circle:{each("0", "-1", "nan", "inf", "")}", 1) fails :bad_length
-  expect Tray.read("star:{each("2", "361", "x")}:10", 1) fails :bad_count
-  expect Tray.read("outline:0,0 1,0 {each("1", "1,x", "1,inf")}", 1) fails :bad_corner
 }
 
 test "an outline that doesn't enclose one area is refused" {
@@ -214,7 +190,7 @@ test "the same corners get the same verdict, from any start and either way aroun
 test "the verdict is the same from any start at the very edge of the allowance" (seed: u32) {
   set_time_limit(120s)
   var rng = random.new(seed)
-  var taken = around(6, 200.0, _ => 1.0), refused = shaken(taken, 5000, edit rng)
+  var taken = shapes.around(6, 200.0, _ => 1.0), refused = shaken(taken, 5000, edit rng)
   for _ in 0..60 {
     between = List.filled_by(6, i => taken[i].mix(refused[i], 0.5))
     if is_taken(between, 3) { taken = between } else { refused = between }
@@ -237,7 +213,7 @@ test "corners that are within the allowance of a symmetric outline are taken" (
 ) {
   var rng = random.new(seed), corners = List<Point>()
   reaches = List.filled_by(period, _ => 0.5 + 0.5 * rng.float())
-  shape = shaken(around(period * symmetry, 200.0, i => reaches[i % period]), shake, edit rng)
+  shape = shaken(shapes.around(period * symmetry, 200.0, i => reaches[i % period]), shake, edit rng)
   for i, corner in shape {
     corners.push(corner)
 
