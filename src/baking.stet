@@ -1,12 +1,12 @@
 // Searches for cells that fill the tray, and lists those whose areas are too far off.
 import random
 import ./batch { Batch }
-import ./geometry
+import ./geometry { precision }
 import ./layout { Layout }
 import ./scatter
 import ./stitch
 import ./tiling { Tiling }
-import ./tray { Tray, precision }
+import ./tray { Tray }
 import ./wedge
 
 // How many scatterings are tried before settling for one with misses, or giving up.

@@ -8,6 +8,14 @@ pub type Polygon = List<Point>
 
 pub const origin = Point { x: 0.0, y: 0.0 }
 
+// Points that are closer than this count as one. Like every length once the tray has been read,
+// it's in tray radii.
+pub const precision = 1e-7
+
+// An outline that comes this close to itself, or to another, touches it. It's well above
+// `precision`, so that merging the cells' corners can't close the gap between the two.
+pub const least_gap = 10.0 * precision
+
 pub fn point(x: F64, y: F64) -> Point { Point { x, y } }
 
 pub fn distance(a: Point, b: Point) -> F64 { (a - b).length() }
@@ -49,6 +57,17 @@ pub fn centroid(polygon: [Point]) -> Point {
   }
 
   polygon[0] + moment * (1.0 / (6.0 * area(polygon)))
+}
+
+// Moves the center of mass to the origin, and scales the corners to radius 1. Also returns the old
+// radius. This is none if they have no area to have a center.
+pub fn normalized(corners: [Point]) -> (Polygon, F64)? {
+  if corners.size < 3 { return none }
+  center = centroid(corners)
+  var radius = 0.0
+  for corner in corners { radius = max(radius, distance(corner, center)) }
+  if not center.is_finite() or not (0.0 < radius < F64.infinity()) { return none }
+  (corners.map(corner => (corner - center) * (1.0 / radius)), radius)
 }
 
 pub fn contains(polygon: [Point], p: Point) -> Bool {

@@ -1,9 +1,8 @@
 // Joins the separately cut cells into one mesh, with a single loop for each cookie.
 import graph
-import ./geometry { Point, direction, distance }
+import ./geometry { Point, direction, distance, precision }
 import ./layout { Layout }
 import ./tiling { Mesh }
-import ./tray { precision }
 
 // Returns none if some cookie's pieces don't make a single loop. A cell's hole is left out.
 pub fn stitch(layout: Layout) -> Mesh? {

@@ -1,8 +1,8 @@
 // The cells before rounding. A Tiling can only be made by passing the checks here, so nothing
 // that's drawn or reported has to trust the search that proposed it.
 import ./batch { Batch }
-import ./geometry { Point, Polygon, direction, distance }
-import ./tray { Tray, precision }
+import ./geometry { Point, Polygon, direction, distance, precision }
+import ./tray { Tray }
 
 // How far a corner may have moved when it was merged with those next to it.
 const slack = 4.0 * precision

@@ -1,5 +1,5 @@
 import random
-import ./geometry { point }
+import ./geometry { direction, distance, point }
 import ./helpers { area_mm, is_near, labeled }
 
 test "an outline may run either way, repeat a corner, or have one on a straight side" {

@@ -1,8 +1,7 @@
 // Opens a cell that goes all the way around the label. One of its walls is bent in to meet the
 // label, which gives a wedge of the cell to the neighbor beyond that wall.
-import ./geometry { Point, Polygon, distance }
+import ./geometry { Point, Polygon, distance, precision }
 import ./tiling { Edge, Mesh }
-import ./tray { precision }
 
 // A wedge is at most this part of its new owner's target, so the rest of that cell can shrink to
 // make up for it.
