@@ -2,7 +2,8 @@ import random
 import ./baking
 import ./batch { Batch, Kind }
 import ./geometry { Polygon, direction }
-import ./tray { Place, Symmetry, Tray }
+import ./label { Place }
+import ./tray { Symmetry, Tray }
 
 // Reads an order such as "6x40 12x25".
 pub fn kinds(text: Str) -> List<Kind> {

@@ -6,10 +6,11 @@ import ./baking { Baked }
 import ./batch { Batch, Kind, max_cookies }
 import ./extent
 import ./item { Item }
+import ./label { Place }
 import ./picture { Picture }
 import ./report
 import ./toppings { Choice, Menu, Topping }
-import ./tray { Place, Symmetry, Tray }
+import ./tray { Symmetry, Tray }
 
 const max_total_rings = 500_000
 
