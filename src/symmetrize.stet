@@ -178,9 +178,3 @@ fn without_straight_corners(outline: [Point]) -> Polygon {
 }
 
 fn started_at(corners: [Point], first: Int) -> Polygon { corners[first..] + corners[..first] }
-
-test "one corner in a great many may be out by nearly twice the slack" {
-  (stray, is_fitted) = each((1.0019, true), (1.0021, false))
-  corners = List.filled_by(360, i => direction(i, 360) * if i == 7 { stray } else { 1.0 })
-  expect (fit(corners, 360, 1e-3) is not none) == is_fitted
-}

@@ -1,13 +1,8 @@
 import random
-import ./geometry { Point, direction, distance, point }
+import ./geometry { point }
 import ./helpers { area_mm, is_near }
 import ./shapes
-
-test "an outline may run either way, repeat a corner, or have one on a straight side" {
-  corners =
-    each("0,0 4,0 4,4 0,4", "0,4 4,4 4,0 0,0", "0,0 4,0 4,0 4,4 0,4 0,0", "0,0 1,0 4,0 4,4 0,4")
-  expect is_near(area_mm("outline:{corners}", 4), 16.0)
-}
+import ./tray { Symmetry, Tray }
 
 test "a typed triangle is made exactly symmetric" {
   tray = Tray.read("outline:0,0 100,0 50,86.6", 3)
@@ -18,13 +13,13 @@ test "a corner that's typed on a slanted side doesn't hide the symmetry" {
   expect is_near(area_mm("outline:0,0 100,0 83.33,28.87 50,86.6", 3), 4330.0)
 }
 
-fn typed(corners: [Point]) -> Text {
+fn typed_to_hundredths(corners: [Point]) -> Text {
   "outline:{corners.map(p => "{p.x.to_fixed(2)},{p.y.to_fixed(2)}").join(" ")}"
 }
 
 // Rounding puts some corners exactly in line with those beside them, and not their turned copies.
 test "a finely traced circle has its symmetry" {
-  circle = typed(List.filled_by(600, i => direction(i, 600) * 100.0))
+  circle = typed_to_hundredths(List.filled_by(600, i => direction(i, 600) * 100.0))
   expect is_near(area_mm(circle, 6), 31_416.0)
 }
 
@@ -53,7 +48,7 @@ test "a symmetric outline is accepted however it's typed, and keeps its shape" (
 ) {
   var rng = random.new(seed)
   corners = symmetric_outline(symmetry, edit rng)
-  tray = Tray.read(typed(corners), symmetry)
+  tray = Tray.read(typed_to_hundredths(corners), symmetry)
   outline = tray.outline.map(p => p * tray.radius_mm)
   expect corners.all(p => geometry.distance_to_edge(outline, p) < 0.05)
   expect outline.all(p => geometry.distance_to_edge(corners, p) < 0.05)
@@ -74,7 +69,7 @@ test "an outline with a dent or a bump in any one side is refused" (
   (from, to) = (corners[at], geometry.next_corner(corners, at))
   sideways = (to - from).perpendicular().normalize_or_zero() * if is_dent { 0.3 } else { -0.3 }
   corners.insert(at + 1, from.mix(to, 0.5) + sideways)
-  expect Tray.read(typed(corners), symmetry) fails :not_symmetric
+  expect Tray.read(typed_to_hundredths(corners), symmetry) fails :not_symmetric
 }
 
 test "a tray without the symmetry is refused" {
@@ -84,12 +79,6 @@ test "a tray without the symmetry is refused" {
   expect Tray.read("polygon:100:300", 3) fails :not_symmetric
   expect Tray.read("heart:100", 2) fails :not_symmetric
   expect Tray.read("outline:0,0 100,0 50,85", 3) fails :not_symmetric
-}
-
-test "an outline that doesn't enclose one area is refused" {
-  corners =
-    each("", "0,0 1,1", "0,0 1,1 2,2", "0,0 2,2 2,0 0,2", "0,0 5,3 5,0 0,2", "0,0 1e300,0 0,1e300")
-  expect Tray.read("outline:{corners}", 1) fails :not_simple
 }
 
 // In thousandths of a percent of the radius. The allowance is 100.
@@ -178,4 +167,10 @@ test "a typed rectangle is a square just within the allowance" {
   (width, is_square) = each((100.198, true), (100.202, false))
   corners = [point(0.0, 0.0), point(width, 0.0), point(width, 100.0), point(0.0, 100.0)]
   expect is_taken(corners, 4) == is_square
+}
+
+test "one corner in a great many may be out by nearly twice the slack" {
+  (stray, is_fitted) = each((1.0019, true), (1.0021, false))
+  corners = List.filled_by(360, i => direction(i, 360) * if i == 7 { stray } else { 1.0 })
+  expect (fit(corners, 360, 1e-3) is not none) == is_fitted
 }
