@@ -12,6 +12,10 @@ import ./wedge
 // How many scatterings are tried before settling for one with misses, or giving up.
 const max_starts = 8
 
+// With few cookies, one badly shaped cell stands out, and more starts are cheap. So even once one
+// has no miss, the starts go on while all of them together come to no more than this many orbits.
+const cheap_orbits = 400
+
 // If those all miss around a label, loose scatterings are tried too. They don't stop at the first
 // that fits, since its cells may be far from round.
 const least_retries = 100
@@ -98,11 +102,12 @@ fn Baked.faults(self) -> (Int, F64, F64) {
   (@misses.size, @worst_miss(), stretch)
 }
 
-fn keep_better(edit best: Baked?, take found: Baked) {
-  claim if old best is some(had) { best is some(kept) and kept.misses.size <= had.misses.size }
+// A tie goes to the one that was found first.
+fn better(take best: Baked?, take found: Baked) -> Baked {
+  claim if old best is some(had) { result.misses.size <= had.misses.size }
 
-  if best is some(kept) and kept.faults() <= found.faults() { return }
-  best = found
+  kept = take best else return found
+  if kept.faults() <= found.faults() { kept } else { found }
 }
 
 pub fn bake(tray: Tray, batch: Batch, settings: Settings) -> Baked {
@@ -118,18 +123,16 @@ pub fn bake(tray: Tray, batch: Batch, settings: Settings) -> Baked {
   targets = batch.targets(tray.area())
   if targets.any(target => target < least_area) { fail Problem.too_small }
 
-  // With few cookies, one badly shaped cell stands out, and more starts are cheap.
-  least_starts = min(max_starts, 400 / batch.orbit_count())
-  var best: Baked? = none
-  for start in 0..max_starts {
-    if start >= least_starts and best is some(found) and found.misses.is_empty() { break }
-    var rng = random.stream(settings.seed, start)
-    var layout = Layout.new(tray, batch, scatter.scatter(tray, batch, edit rng))
-    layout.relax(settings.rounds)
-    finish(edit layout, targets, settings, edit best)
+  plan = Plan {
+    scattering: :spaced,
+    least_starts: min(max_starts, cheap_orbits / batch.orbit_count()),
+    most_starts: max_starts,
+    first_stream: 0,
+    relaxations: [settings.rounds],
+    largest_miss: F64.infinity(),
   }
 
-  usual = best else fail Problem.not_found
+  usual = search(plan, tray, batch, targets, settings, none) else fail Problem.not_found
   retried(usual, tray, batch, settings)
 }
 
@@ -146,65 +149,128 @@ fn retried(usual: Baked, tray: Tray, batch: Batch, settings: Settings) -> Baked 
 
   if tray.label is none or usual.misses.is_empty() { return usual }
 
-  var best: Baked? = usual
   brief = Settings { ..settings, rounds: min(settings.rounds, max_retry_rounds) }
-  for start in 0..min(max_retries, retry_budget / retry_cost(tray, batch)) {
-    invariant best is some(kept) and kept.misses.size <= usual.misses.size
-
-    if start >= least_retries and best is some(found) and found.misses.is_empty() { break }
-    var rng = random.stream(settings.seed, max_starts + start), tried: Baked? = none
-    var layout = Layout.new(tray, batch, scatter.loosely(tray, batch, edit rng))
-    layout.relax(min(retry_relaxations[start % retry_relaxations.size], brief.rounds))
-    finish(edit layout, usual.targets, brief, edit tried)
-
+  plan = Plan {
+    scattering: :loose,
+    least_starts: least_retries,
+    most_starts: min(max_retries, retry_budget / retry_cost(tray, batch)),
+    first_stream: max_starts,
+    relaxations: retry_relaxations.map(rounds => min(rounds, brief.rounds)),
     // A loose start may have fewer misses only because one small cell takes all the error.
-    if tried is some(found) and found.worst_miss() <= usual.worst_miss() {
-      keep_better(edit best, found)
-    }
+    largest_miss: usual.worst_miss(),
   }
 
-  best else usual
+  search(plan, tray, batch, usual.targets, brief, usual) else usual
 }
 
-// Each cell is cut from the whole tray, and may be cut by every other. Then the checks compare each
-// pair of a cell's corners. The numbers come from timing many kinds of order.
+// The numbers come from timing many kinds of order.
 fn retry_cost(tray: Tray, batch: Batch) -> Int {
   corners = tray.rims().sum(rim => rim.size)
-  batch.size() * (100 + corners) * (30 + batch.orbit_count()) / 30 + corners * corners / 40
+
+  // Each cell is cut from the whole tray, and every 30 orbits that may cut it add as much again.
+  one_cell = 100 + corners
+  cutting = batch.size() * one_cell * (30 + batch.orbit_count()) / 30
+
+  // The checks compare each pair of a cell's corners.
+  checking = corners * corners / 40
+  cutting + checking
 }
 
-// Balances the areas, and offers each tiling that results to `best`. One pass is enough unless
-// scraps or a wedge change hands.
-fn finish(edit layout: Layout, targets: [F64], settings: Settings, edit best: Baked?) {
-  proved require if best is some(kept) { kept.is_measured_against(targets, settings.tolerance) }
-  claim if best is some(kept) { kept.is_measured_against(targets, settings.tolerance) }
+type Scattering = spaced | loose
+
+// Which starts a search makes, and which of their results it will take.
+data Plan {
+  scattering: Scattering,
+  least_starts: Int,  // After this many, it stops as soon as it has cells with no miss.
+  most_starts: Int,
+  first_stream: Int,       // Each start draws on its own stream of the seed's random numbers.
+  relaxations: List<Int>,  // The rounds that each start in turn is relaxed for.
+  largest_miss: F64,
+}
+
+// Returns the best of `so_far` and the cells that the plan's starts lead to.
+fn search(
+  plan: Plan,
+  tray: Tray,
+  batch: Batch,
+  targets: [F64],
+  settings: Settings,
+  so_far: Baked?,
+) -> Baked? {
+  proved require if so_far is some(had) { had.is_measured_against(targets, settings.tolerance) }
+  claim if result is some(kept) { kept.is_measured_against(targets, settings.tolerance) }
+  claim if so_far is some(had) { result is some(kept) and kept.misses.size <= had.misses.size }
+
+  var best = so_far
+  for start in 0..plan.most_starts {
+    invariant if so_far is some(had) { best is some(kept) and kept.misses.size <= had.misses.size }
+
+    if start >= plan.least_starts and best is some(kept) and kept.misses.is_empty() { break }
+    layout = plan.starting_layout(start, tray, batch, settings.seed)
+    found = settled(layout, targets, settings) else continue
+    if found.worst_miss() <= plan.largest_miss { best = better(best, found) }
+  }
+
+  best
+}
+
+fn Plan.starting_layout(self, start: Int, tray: Tray, batch: Batch, seed: Int) -> Layout {
+  var rng = random.stream(seed, @first_stream + start)
+  disks = match @scattering {
+    :spaced => scatter.scatter(tray, batch, edit rng)
+    :loose => scatter.loosely(tray, batch, edit rng)
+  }
+
+  var layout = Layout.new(tray, batch, disks)
+  layout.relax(@relaxations[start % @relaxations.size])
+  layout
+}
+
+// Brings the areas to their targets, and returns the best cells that it got on the way. One pass is
+// enough unless scraps or a wedge change hands.
+fn settled(take layout: Layout, targets: [F64], settings: Settings) -> Baked? {
+  claim if result is some(kept) { kept.is_measured_against(targets, settings.tolerance) }
 
   // A wedge stays with one cookie from pass to pass, or else the aims would never settle.
-  var wedge_owner: Size? = none
+  var best: Baked? = none, wedge_owner: Size? = none
   for _ in 0..=settings.rounds {
     layout.balance(settings.tolerance / 2.0, settings.rounds)
-    var mesh = stitch.stitch(layout) else return
-    if layout.enclosed_label() is some(label) {
-      wedge_owner = wedge.open(edit mesh, label, targets, wedge_owner)
-      if wedge_owner is none {
-        layout.uncover(label)
-        mesh = stitch.stitch(layout) else return
-      }
-    }
-
-    tiling = Tiling.checked(mesh, layout.tray, layout.batch) else return
+    tiling = tiling_of(edit layout, targets, edit wedge_owner) else break
     found = measure(tiling, targets, settings.tolerance)
-    keep_better(edit best, found)
-    if found.misses.is_empty() or layout.worst_error() > settings.tolerance { return }
 
-    // A cookie that lost a scrap has to aim higher, and the one that adopted it lower. Making up
-    // the whole difference at once overshoots.
-    for orbit in 0..layout.aims.size {
-      cookie = orbit * layout.batch.symmetry
-      layout.aims[orbit] += (targets[cookie] - found.areas[cookie]) / 2.0
-    }
+    // Other aims can only help if there are misses even though the present ones were reached.
+    is_final = found.misses.is_empty() or layout.worst_error() > settings.tolerance
+    aims = corrected_aims(layout, found)
+    best = better(best, found)
+    if is_final or aims.any(aim => aim <= 0.0) { break }
 
-    if layout.aims.any(aim => aim <= 0.0) { return }
+    layout.aims = aims
     layout.move_centers()
   }
+
+  best
+}
+
+// Stitches the layout's cells together, and opens any that goes all the way around the label. That
+// changes the layout if no wedge will do it. Returns none if the cells don't pass the checks.
+fn tiling_of(edit layout: Layout, targets: [F64], edit wedge_owner: Size?) -> Tiling? {
+  var mesh = try stitch.stitch(layout)
+  if layout.enclosed_label() is some(label) {
+    wedge_owner = wedge.open(edit mesh, label, targets, wedge_owner)
+    if wedge_owner is none {
+      layout.uncover(label)
+      mesh = try stitch.stitch(layout)
+    }
+  }
+
+  Tiling.checked(mesh, layout.tray, layout.batch)
+}
+
+// A cookie that lost a scrap has to aim higher, and the one that adopted it lower. Making up the
+// whole difference at once overshoots.
+fn corrected_aims(layout: Layout, found: Baked) -> List<F64> {
+  List.filled_by(layout.aims.size, orbit => {
+    cookie = orbit * layout.batch.symmetry
+    layout.aims[orbit] + (found.targets[cookie] - found.areas[cookie]) / 2.0
+  })
 }

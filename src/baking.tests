@@ -61,7 +61,7 @@ test "no tiling that's passed over has fewer misses, or as many that are closer"
   targets = job.batch().targets(job.tray().area())
   tilings = List.filled_by(4, i => Job { ..job, seed: job.seed +% u16(i) }.bake(0).tiling)
   var best: Baked? = none
-  for tiling in tilings { keep_better(edit best, measure(tiling, targets, 0.01)) }
+  for tiling in tilings { best = better(best, measure(tiling, targets, 0.01)) }
 
   kept = best else panic("nothing was kept")
   for tiling in tilings {
