@@ -3,56 +3,15 @@ import cli
 import io
 import parallel
 import ./baking { Baked }
-import ./batch { Batch, Kind, max_cookies }
+import ./batch { Batch }
 import ./extent
-import ./item { Item }
-import ./label { Place }
+import ./options { Options }
+import ./order { Order }
 import ./picture { Picture }
+import ./refusal { Refusal }
 import ./report
-import ./toppings { Choice, Menu, Topping }
-import ./tray { Symmetry, Tray }
-
-const max_total_rings = 500_000
-
-type Rounding = Int where 0 <= it <= 90
-type Rings = Int where 0 <= it <= 100
-type Rounds = Int where 0 <= it <= 1000
-type Percent = F64 where 0.0 < it <= 100.0, "has to be above 0, and at most 100"
-
-// Fills a tray with cookies that have spread into each other, and draws it as SVG.
-// Give each size of cookie as COUNTxDIAMETER, as in: cookies 7x60 24x35 30x20 -s 6 -o tray.svg
-// To give a size its own topping, write COUNTxDIAMETER:TOPPING, as in 7x60:chocolate.
-// An order can have at most 100,000 cookies, and 500,000 rings in all (cookies times --rings).
-data Options {
-  items: List<Item>,
-  // in mm: circle:W, oval:WxH, rectangle:WxH, polygon:SIDES:W, star:POINTS:W, flower:PETALS:W,
-  // heart:W or 'outline:X,Y X,Y ...'
-  tray: Text = "circle:300",
-  label: Text? = none,  // leave a clear place for a label, of any shape that --tray takes
-  // put the label's center X mm right of the tray's leftmost point and Y mm below its topmost,
-  // instead of on the tray's center
-  label_at: Place? = none,
-  symmetry: Symmetry = 1,        // how many times the pattern repeats around the center
-  toppings: Menu = Menu.full(),  // the toppings for the sizes that name none
-  tolerance: Percent = 1.0,      // how far a cell's area may be from its share
-  rounding: Rounding = 55,       // how round the corners are, in percent
-  rings: Rings = 2,              // how many rings to pipe on each cookie
-  guides: Bool,                  // also draw the cells before rounding, with their numbers
-  rounds: Rounds = 60,           // how many times to move the centers and adjust the weights
-  seed: Int = 1,                 // chooses how the disks are scattered
-  out: cli.File?,                // save the picture here instead of printing it
-}
-
-Options is cli.Cli {
-  items as "COOKIES",
-  tray as "-t --tray SHAPE",
-  label as "--label SHAPE",
-  label_at as "--label-at X,Y",
-  symmetry as "-s --symmetry",
-  toppings as "--toppings LIST",
-  tolerance as "--tolerance PERCENT",
-  out as "-o --out"
-}
+import ./toppings { Choice }
+import ./tray { Tray }
 
 // Nothing beyond the limits is ever baked or drawn.
 claim before baking.bake(_, batch, settings) {
@@ -61,95 +20,6 @@ claim before baking.bake(_, batch, settings) {
 
 claim before picture.draw(_, tiling, _, style) {
   style.rings <= 100 and tiling.polygons.size * style.rings <= 500_000
-}
-
-spec fn Options.is_too_large(self) -> Bool {
-  cookies = @items.sum(item => item.kind.count)
-  cookies > 100_000 or cookies * @rings > 500_000
-}
-
-// A label needs two cookies or more, and none in the center. A place needs a label, and no
-// symmetry.
-spec fn Options.misuses_label(self) -> Bool {
-  cookies = @items.sum(item => item.kind.count)
-  (@label is not none and (cookies == 1 or cookies % @symmetry != 0))
-    or (@label_at is not none and (@label is none or @symmetry > 1))
-}
-
-spec fn Options.misnames_topping(self) -> Bool {
-  any item in @items {
-    item.topping_name is some(name)
-      and name is not "vanilla" | "strawberry" | "pistachio" | "chocolate" | "lemon" | "blueberry"
-  }
-}
-
-// An order that can't be filled as it stands.
-data Refusal { exit_code: u8, message: Text }
-
-fn Options.kinds(self) -> List<Kind> { @items.map(item => item.kind) }
-
-fn Options.named_toppings(self) -> List<Topping?> {
-  claim fails == @misnames_topping()
-
-  if @items.any(item => item.has_unknown_topping()) {
-    fail Refusal {
-      exit_code: 2,
-      message: "the topping after a size's colon must be exactly one of {Menu.full()}",
-    }
-  }
-
-  @items.map(item => item.topping())
-}
-
-fn Options.batch(self) -> Batch {
-  // Within the limits, counts are refused only if there are none, or they don't suit the symmetry.
-  claim fails
-    == (@is_too_large() or @items.is_empty() or @items.sum(item => item.kind.count % @symmetry) > 1)
-
-  batch = Batch.new(@kinds(), @symmetry) catch problem {
-    message: Text = match problem {
-      :no_cookies => "give at least one size of cookie, as in 6x45 (see --help)"
-      :too_many =>
-        "an order can have at most {max_cookies.with_commas()} cookies, counting every size"
-      :uneven_counts => "each count has to be a multiple of {@symmetry} for that symmetry, apart from one extra cookie for the center"
-    }
-
-    fail Refusal { exit_code: 2, message }
-  }
-
-  if batch.size() * @rings > max_total_rings {
-    fail Refusal {
-      exit_code: 2,
-      message: "a picture can have at most {max_total_rings.with_commas()} rings, which is the number of cookies times --rings",
-    }
-  }
-
-  batch
-}
-
-// Why a label can't go with the rest of the order, whatever its shape.
-fn Options.label_clash(self, batch: Batch) -> Text? {
-  proved require batch.symmetry == @symmetry
-    and batch.cookies.size == @items.sum(item => item.kind.count)
-  claim (result is not none) == @misuses_label()
-
-  if @label is none {
-    return if @label_at is none { none } else { "--label-at needs a --label" }
-  }
-
-  if @label_at is not none and @symmetry > 1 {
-    return "--label-at can't be used with a symmetry above 1, which keeps the label in the center"
-  }
-
-  if batch.size() == 1 {
-    return "--label needs at least two cookies, since one would go all the way around it"
-  }
-
-  if batch.size() % @symmetry != 0 {
-    return "--label leaves no room for a cookie in the center, so each count has to be a multiple of {@symmetry}"
-  }
-
-  none
 }
 
 // All that's worked out before anything is drawn or reported.
@@ -224,19 +94,7 @@ fn design(options: Options) -> Design {
     }
   }
 
-  var tray = Tray.read(options.tray, options.symmetry) catch problem {
-    fail Refusal { exit_code: 2, message: "--tray: {problem.message}" }
-  }
-
-  batch = options.batch()
-  named = options.named_toppings()
-  if options.label_clash(batch) is some(message) { fail Refusal { exit_code: 2, message } }
-  if options.label is some(shape) {
-    tray.set_label(shape, options.label_at) catch problem {
-      fail Refusal { exit_code: 2, message: "--label: {problem.message}" }
-    }
-  }
-
+  Order { tray, batch, named } = Order.vetted(options)
   settings = baking.Settings {
     seed: options.seed,
     rounds: options.rounds,
@@ -244,7 +102,10 @@ fn design(options: Options) -> Design {
   }
 
   baked = baking.bake(tray, batch, settings) catch problem {
-    fail Refusal { exit_code: if problem is :too_small { 2 } else { 1 }, message: problem.message }
+    fail match problem {
+      :too_small => refusal.bad_order(problem.message)
+      :not_found => refusal.no_cells(problem.message)
+    }
   }
 
   choice = toppings.choose(options.toppings, named, batch, baked.tiling.borders, options.seed)

@@ -5,7 +5,11 @@ import server/scenarios { CommandResult, check_all_or_nothing, read_file, run_co
 import ./drawing { Drawing, holds_disk, number }
 import ./geometry { Bounds, direction, distance, point }
 import ./helpers { Job, Orbits }
+import ./options { Rounding }
+import ./order { too_many_cookies, too_many_rings }
 import ./spots { Spots }
+import ./toppings { Topping }
+import ./tray { Symmetry }
 
 fn with_tool(scene: fn()) {
   scenarios.run(main, autostart: false, files: [("old.svg", "an older picture")], scene)
@@ -144,11 +148,6 @@ test "a value that's out of range is refused" with scenarios {
   })
 }
 
-const too_many_cookies = "an order can have at most 100,000 cookies, counting every size"
-
-const too_many_rings =
-  "a picture can have at most 500,000 rings, which is the number of cookies times --rings"
-
 test "an order beyond a limit is refused, and nothing is written" with scenarios {
   out = each("", "-o old.svg", "-o new.svg")
   with_tool(() => {
@@ -195,25 +194,6 @@ test "counts of any length are told what's wrong with them" (digits: Digits, rep
       expect run_command(kind) == refused(malformed)
     }
   })
-}
-
-// What the limits say of an order, without baking it.
-fn refusal_of(order: Str, symmetry: Symmetry, rings: Rings) -> Text? {
-  items = helpers.kinds(order).map(kind => Item { kind, topping_name: none })
-  options = Options { items, symmetry, rings, guides: false, out: none }
-  _ = options.batch() catch refusal { return refusal.message }
-  none
-}
-
-test refusal_of {
-  "100000x1", 1, 5          => none
-  "100001x1", 1, 0          => too_many_cookies
-  "60000x30 40000x20", 3, 5 => none
-  "60000x30 40001x20", 2, 0 => too_many_cookies
-  "3000x30 2000x20", 1, 100 => none
-  "3000x30 2001x20", 2, 100 => too_many_rings
-  "83333x1", 1, 6           => none
-  "83334x1", 1, 6           => too_many_rings
 }
 
 test "the help gives the limits" with scenarios {
