@@ -1,14 +1,34 @@
 // What the designer is told beside the picture. Cells are numbered from 1.
+import parallel
 import ./baking { Baked }
 import ./batch { Batch }
 import ./decimals
+import ./design { Design }
 import ./extent { Extent }
 import ./geometry
+import ./picture { Picture }
 import ./tiling { Border }
 import ./toppings { Choice }
 import ./tray { Tray }
 
-pub fn areas(baked: Baked, tray: Tray, batch: Batch, tolerance_percent: F64) -> List<Text> {
+// The whole report, in the order that it's printed.
+pub fn assemble(design: Design, drawn: Picture, tolerance_percent: F64) -> List<Text> {
+  claim result.size
+    == 2
+      + design.baked.misses.size
+      + design.choice.matches.size
+      + drawn.icing_pieces.count(pieces => pieces > 1)
+      + design.baked.tiling.polygons.count(cell => extent.if_thin(cell) is not none)
+      + Int(design.tray.label is not none)
+
+  thin = parallel.map(design.baked.tiling.polygons, cell => extent.if_thin(cell))
+  areas(design.baked, design.tray, design.batch, tolerance_percent)
+    + matches(design.choice, design.baked.tiling.borders, design.tray)
+    + shapes(drawn.icing_pieces, thin, design.tray)
+    + label(design.tray)
+}
+
+fn areas(baked: Baked, tray: Tray, batch: Batch, tolerance_percent: F64) -> List<Text> {
   // After the heading there's a line for each miss, and nothing else.
   claim result.size == 1 + baked.misses.size
   claim every i, cookie in baked.misses {
@@ -42,7 +62,7 @@ fn miss_line(cookie: Int, baked: Baked, tray: Tray, batch: Batch, tolerance_perc
   "  cell {cookie + 1} (size {batch.kind(cookie).diameter}) is {how_far}: {area.to_fixed(places)} mm², not {target.to_fixed(places)}"
 }
 
-pub fn matches(choice: Choice, borders: [Border], tray: Tray) -> List<Text> {
+fn matches(choice: Choice, borders: [Border], tray: Tray) -> List<Text> {
   // After the heading there's a line for each match, and nothing else.
   claim result.size == 1 + choice.matches.size
   claim every i, pair in choice.matches {
@@ -78,7 +98,7 @@ fn match_line(pair: (Size, Size), choice: Choice, lengths: Map<(Size, Size), F64
 }
 
 // The cookies that are misshapen. Each list has an item for each cookie.
-pub fn shapes(icing_pieces: [Size], thin: [Extent?], tray: Tray) -> List<Text> {
+fn shapes(icing_pieces: [Size], thin: [Extent?], tray: Tray) -> List<Text> {
   require icing_pieces.size == thin.size
   claim result.size
     == icing_pieces.count(pieces => pieces > 1) + thin.count(cell => cell is not none)
@@ -105,7 +125,7 @@ fn figure_mm(radii: F64, tray: Tray) -> Text {
 }
 
 // There's no line unless there's a label.
-pub fn label(tray: Tray) -> List<Text> {
+fn label(tray: Tray) -> List<Text> {
   corners = tray.label else return []
   percent = 100.0 * geometry.area(corners) / geometry.area(tray.outline)
   ["the label takes {percent.to_fixed(1)}% of the tray"]
