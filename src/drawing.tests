@@ -77,8 +77,13 @@ pub fn Drawing.border_length(self, a: Int, b: Int) -> F64 {
   length
 }
 
+// A cookie is painted as its dough, a paler top on that, its icing, and then its rings.
+pub fn DrawnCookie.dough(self) -> Layer { @layers[0] }
+
+pub fn DrawnCookie.icing(self) -> Layer { @layers[2] }
+
 // The color of the last layer that's filled, which is the one that shows in the middle.
-pub fn DrawnCookie.icing(self) -> Text {
+pub fn DrawnCookie.color(self) -> Text {
   (@layers.last_where(layer => layer.fill != "none") else panic("nothing is filled")).fill
 }
 

@@ -300,7 +300,7 @@ fn expect_cookies_in_their_cells(drawn: Drawing, rings: Size) {
   for at, cookie in drawn.cookies {
     expect cookie.layers.map(layer => layer.is_ring)
       == List.filled(3, false) + List.filled(rings, true)
-    expect cookie.layers[0].loops.size == 1
+    expect cookie.dough().loops.size == 1
     var beneath: List<geometry.Polygon> = [drawn.cells[at]]
     for layer in cookie.layers {
       expect layer.area() > 0.0 and (layer.stroke == "" or layer.stroke_width > 0.0)
@@ -362,7 +362,7 @@ test "a cookie with two lobes is iced and ringed in one piece" with scenarios {
     expect_cookies_in_their_cells(drawn, 3)
     for cookie in drawn.cookies {
       expect cookie.layers.all(layer => layer.loops.size == 1)
-      expect cookie.layers[2].area() > 0.55 * cookie.layers[0].area()
+      expect cookie.icing().area() > 0.55 * cookie.dough().area()
     }
   })
 }
@@ -386,7 +386,7 @@ test "a cookie isn't cut in two by a slot that's narrower than its seam" with sc
   with_tool(() => {
     (drawn, _) = designed("1x57 -t '{tray}' --rounding {rounding}")
     expect_cookies_in_their_cells(drawn, 2)
-    expect drawn.cookies[0].layers[0].area() > 0.9 * geometry.area(drawn.tray)
+    expect drawn.cookies[0].dough().area() > 0.9 * geometry.area(drawn.tray)
   })
 }
 
@@ -419,7 +419,7 @@ test "each cookie has the icing and garnish of its topping" with scenarios {
     expect Set.of(drawn.cookies.map(cookie => cookie.topping)).size == Look.all.size
     for cookie in drawn.cookies {
       look = Look.from_name(cookie.topping) else panic("not a topping")
-      expect cookie.icing() == look.icing and cookie.garnish.size > 0
+      expect cookie.color() == look.icing and cookie.garnish.size > 0
       expect cookie.garnish.all(piece => piece.shape.ends_with(look.garnish))
 
       // The rings and the garnish can be seen.
@@ -483,7 +483,7 @@ fn expect_matches_listed(drawn: Drawing, lines: [Text]) {
 
   for b, cookie in drawn.cookies {
     for a in 0..b {
-      is_alike = drawn.cookies[a].icing() == cookie.icing()
+      is_alike = drawn.cookies[a].color() == cookie.color()
       length = if is_alike { drawn.border_length(a, b) } else { 0.0 }
       match matches.filter(listed => listed.a == a and listed.b == b) {
         [] => expect length == 0.0
@@ -764,8 +764,8 @@ test "cookies fill their cells, and are mostly iced" (job: Job, rounding: Roundi
     (drawn, _) = designed("{job.arguments(2)} --rounding {rounding}")
     for at, cookie in drawn.cookies {
       // Rounding may take 30%, and then the seam takes a little more.
-      expect cookie.layers[0].area() > 0.55 * geometry.area(drawn.cells[at])
-      expect cookie.layers[2].area() > 0.4 * cookie.layers[0].area()
+      expect cookie.dough().area() > 0.55 * geometry.area(drawn.cells[at])
+      expect cookie.icing().area() > 0.4 * cookie.dough().area()
     }
   })
 }
@@ -1013,7 +1013,7 @@ fn expect_toppings_as_ordered(drawn: Drawing, sizes: Str, symmetry: Symmetry, me
     expect allowed.split(',').has(cookie.topping)
 
     look = Look.from_name(cookie.topping) else panic("not a topping")
-    expect cookie.icing() == look.icing and cookie.garnish.size > 0
+    expect cookie.color() == look.icing and cookie.garnish.size > 0
     expect cookie.garnish.all(piece => piece.shape.ends_with(look.garnish))
   }
 }
@@ -1145,7 +1145,7 @@ test "an order that names no topping gets the toppings that it always has" with 
 test "a cookie whose icing is in two pieces is named" with scenarios {
   with_tool(() => {
     (drawn, lines) = designed("1x30 3x60 -t rectangle:300x100 --label oval:140x46")
-    expect drawn.cookies.map(cookie => cookie.layers[2].loops.size) == [1, 1, 1, 2]
+    expect drawn.cookies.map(cookie => cookie.icing().loops.size) == [1, 1, 1, 2]
     expect lines == [
       "4 cells, all within 1% of their areas",
       "no neighbors have the same topping",
@@ -1182,7 +1182,7 @@ test "the report names just the cookies whose icing is drawn in pieces" (
       designed("{squeezed_order(squeeze, seed)} --rounding {rounding} --rings {rings}")
     var expected = List<Text>()
     for at, cookie in drawn.cookies {
-      pieces = cookie.layers[2].loops.size
+      pieces = cookie.icing().loops.size
       if pieces > 1 {
         expected.push("cell {at + 1} has its icing in {pieces} pieces")
       }
@@ -1227,7 +1227,7 @@ test "the report names just the thin cells, in order and after their icing" (
     (drawn, lines) = designed("{squeezed_order(squeeze, seed)} --toppings lemon")
     var next = 2 + listed_misses(lines).size + listed_matches(lines).size
     for at, cell in drawn.cells {
-      if drawn.cookies[at].layers[2].loops.size > 1 {
+      if drawn.cookies[at].icing().loops.size > 1 {
         expect lines[next].starts_with("cell {at + 1} has its icing")
         next += 1
       }
