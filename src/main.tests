@@ -9,14 +9,19 @@ import ./options { Rounding }
 import ./order { too_many_cookies, too_many_rings }
 import ./spots { Spots }
 import ./toppings { Topping }
-import ./tray { Symmetry }
-
-fn with_tool(scene: fn()) {
-  scenarios.run(main, autostart: false, files: [("old.svg", "an older picture")], scene)
+import ./end_to_end/support/checks {
+  Look, expect_cookies_around_label, expect_cookies_in_their_cells, expect_matches_listed,
+  expect_toppings_as_ordered,
+}
+import ./end_to_end/support/reading { cell_named, listed_matches, listed_misses }
+import ./end_to_end/support/running { designed, refused }
+import ./end_to_end/support/samples {
+  FewRings, MenuSize, all_toppings, clipped_triangle, ell, rounded_hexagon, slotted, suffix,
+  three_around,
 }
 
-fn refused(message: Str) -> CommandResult {
-  CommandResult { exit_code: 2, stderr: "cookies: {message}\n" }
+pub fn with_tool(scene: fn()) {
+  scenarios.run(main, autostart: false, files: [("old.svg", "an older picture")], scene)
 }
 
 test "the same command prints or saves the same picture, and a seed changes it" with scenarios {
@@ -234,13 +239,6 @@ test "whatever fails, the file holds the old picture or the new one" with scenar
   with_tool(() => check_all_or_nothing("1x40 -t polygon:3:10 -o old.svg"))
 }
 
-// The tests from here on judge only what the designer gets: the picture and the report's lines.
-fn designed(arguments: Str) -> (Drawing, List<Text>) {
-  result = run_command("{arguments} --guides")
-  expect result.exit_code == 0
-  (Drawing.read(result.stdout), result.stderr.lines().map(line => copy line))
-}
-
 test "the tray is drawn at its real size, on a page that's a little larger" with scenarios {
   (shape, width, height) = each(
     ("circle:300", 300.0, 300.0),
@@ -293,37 +291,6 @@ test "the drawn cells cover the drawn tray once, and have its symmetry" (job: Jo
     }
   })
 }
-
-// Each layer has to be inside the one that it's painted on, and the first inside the cell.
-fn expect_cookies_in_their_cells(drawn: Drawing, rings: Size) {
-  expect drawn.cookies.size == drawn.cells.size
-  for at, cookie in drawn.cookies {
-    expect cookie.layers.map(layer => layer.is_ring)
-      == List.filled(3, false) + List.filled(rings, true)
-    expect cookie.dough().loops.size == 1
-    var beneath: List<geometry.Polygon> = [drawn.cells[at]]
-    for layer in cookie.layers {
-      expect layer.area() > 0.0 and (layer.stroke == "" or layer.stroke_width > 0.0)
-      for p in layer.samples() {
-        expect beneath.any(polygon => holds_disk(polygon, p, layer.stroke_width / 2.0))
-      }
-
-      // Where a layer is in pieces, they don't overlap.
-      for corners in layer.loops {
-        expect corners.all(p => layer.loops.count(other => holds_disk(other, p, drawn.grain)) == 0)
-      }
-
-      beneath = copy layer.loops
-    }
-
-    expect cookie.garnish.size > 0
-    for piece in cookie.garnish {
-      expect beneath.any(polygon => holds_disk(polygon, piece.center, piece.radius))
-    }
-  }
-}
-
-type FewRings = Int where 0 <= it <= 5
 
 test "each cookie is drawn inside its own cell, with its rings and garnish" (
   job: Job,
@@ -404,15 +371,6 @@ test "the guides change nothing else in the picture" with scenarios {
   })
 }
 
-table Look   | icing: Str | garnish: Str {
-  vanilla    | "#fff4dc"  | "chip"
-  strawberry | "#f58fa8"  | "sprinkle"
-  pistachio  | "#a9c97a"  | "nut"
-  chocolate  | "#6b3a22"  | "almond"
-  lemon      | "#fbdc5c"  | "zest"
-  blueberry  | "#9a8ad0"  | "berry"
-}
-
 test "each cookie has the icing and garnish of its topping" with scenarios {
   with_tool(() => {
     (drawn, _) = designed("7x60 12x35")
@@ -454,50 +412,6 @@ test "another seed moves the cells, and not just the toppings" with scenarios {
     expect designed("4x60 9x30 -s 3").0.cells != designed("4x60 9x30 -s 3 --seed 2").0.cells
   })
 }
-
-// Cells are numbered from 0 here. A length of under 0.01 mm is read as 0.
-data Match { a: Int, b: Int, topping: Text, length: F64 }
-
-fn cell_named(word: Str) -> Int { (word.to_int() else panic("not a cell's number")) - 1 }
-
-fn listed_matches(lines: [Text]) -> List<Match> {
-  lines.filter_map(line => {
-    words = line.words().list()
-    ["cells", a, "and", b, "are", "both", topping, "along", length, ..] = words else return none
-    Match {
-      a: cell_named(a),
-      b: cell_named(b),
-      topping: topping.trim_suffix(","),
-      length: if length == "under" { 0.0 } else { number(length) },
-    }
-  })
-}
-
-fn expect_matches_listed(drawn: Drawing, lines: [Text]) {
-  matches = listed_matches(lines)
-  count = if matches.is_empty() { "no" } else { "{matches.size.with_commas()}" }
-  heading = 1 + listed_misses(lines).size
-  expect lines[heading].starts_with("{count} ")
-  expect lines[heading + 1 + matches.size..].all(line => line.starts_with("cell "))
-  expect matches.all(listed => listed.a < listed.b < drawn.cells.size)
-
-  for b, cookie in drawn.cookies {
-    for a in 0..b {
-      is_alike = drawn.cookies[a].color() == cookie.color()
-      length = if is_alike { drawn.border_length(a, b) } else { 0.0 }
-      match matches.filter(listed => listed.a == a and listed.b == b) {
-        [] => expect length == 0.0
-        [listed] => {
-          expect is_alike and listed.topping == cookie.topping
-          expect (listed.length - length).abs() < 0.01 + 10.0 * drawn.grain
-        }
-        else => panic("a match is listed twice")
-      }
-    }
-  }
-}
-
-type MenuSize = Int where 1 <= it <= 4
 
 test "the report lists just the neighbors that look alike" (job: Job, size: MenuSize)
     with scenarios {
@@ -550,26 +464,6 @@ test "no choice has fewer matches than those that are called unavoidable" (
     expect lines.any(line => line.ends_with("which is unavoidable:")) == (fewest > 0)
   })
 }
-
-// A negative `percent` is too small.
-data Miss { cell: Int, diameter: F64, percent: F64, area: F64, target: F64 }
-
-fn listed_misses(lines: [Text]) -> List<Miss> {
-  lines.filter_map(line => {
-    words = line.words().map(word => word.trim_chars(punctuation))
-    ["cell", cell, "size", size, "is", percent, "too", way, area, "mm²", "not", target] =
-      words else return none
-    Miss {
-      cell: cell_named(cell),
-      diameter: number(size),
-      percent: if way == "large" { number(percent) } else { -number(percent) },
-      area: number(area),
-      target: number(target),
-    }
-  })
-}
-
-const punctuation = ascii_set("()%:,")
 
 table Tolerance | percent: F64 {
   tight         | 0.2
@@ -769,32 +663,6 @@ test "cookies fill their cells, and are mostly iced" (job: Job, rounding: Roundi
     }
   })
 }
-
-// The cells cover just the tray less the label, and each cookie is whole and in its own cell.
-fn expect_cookies_around_label(drawn: Drawing, rings: Size = 2) {
-  expect_cookies_in_their_cells(drawn, rings)
-  expect geometry.area(drawn.label) > 0.0
-  covered = drawn.cells.sum(cell => geometry.area(cell)) + geometry.area(drawn.label)
-  blur = (geometry.perimeter(drawn.tray) + geometry.perimeter(drawn.label)) * drawn.grain
-  expect (covered - geometry.area(drawn.tray)).abs() < blur
-
-  var rng = random.new(1)
-  for bounds in [drawn.page, Bounds.of(drawn.label)] {
-    for _ in 0..50 {
-      p = bounds.at(rng.float(), rng.float())
-      if drawn.cells.any(cell => geometry.distance_to_edge(cell, p) < 2.0 * drawn.grain) {
-        continue
-      }
-
-      is_dough = geometry.contains(drawn.tray, p) and not geometry.contains(drawn.label, p)
-      expect drawn.cells_at(p).size == Int(is_dough)
-    }
-  }
-}
-
-const ell = "-t 'outline:-100,-100 -20,-100 -20,20 100,20 100,100 -100,100'"
-const slotted = "-t 'outline:0,0 80,0 80,120 120,120 120,0 200,0 200,200 0,200'"
-const three_around = "3x40 -s 3 --label polygon:6:100 --toppings lemon,vanilla"
 
 // The label's center of mass is `x` and `y` from the corner of the tray's box.
 test "the label is drawn where it was ordered, with every cookie whole around it" with scenarios {
@@ -1003,21 +871,6 @@ test "cookies are whole around any label, and their shares are of what it leaves
   })
 }
 
-// Each cookie looks like the topping that its size names, or else like one from the menu.
-fn expect_toppings_as_ordered(drawn: Drawing, sizes: Str, symmetry: Symmetry, menu: Str) {
-  words = sizes.words().list()
-  batch = helpers.order(words.map(word => word.cut(':').0).join(" "), symmetry)
-  expect drawn.cookies.size == batch.size()
-  for at, cookie in drawn.cookies {
-    allowed = words[batch.cookies[at]].cut(':').1 else menu
-    expect allowed.split(',').has(cookie.topping)
-
-    look = Look.from_name(cookie.topping) else panic("not a topping")
-    expect cookie.color() == look.icing and cookie.garnish.size > 0
-    expect cookie.garnish.all(piece => piece.shape.ends_with(look.garnish))
-  }
-}
-
 test "the saved picture has a named topping on every cookie of its size" with scenarios {
   set_time_limit(120s)
   (sizes, symmetry, options) = each(
@@ -1044,8 +897,6 @@ test "a named topping is drawn and reported like one from the list" with scenari
   })
 }
 
-const all_toppings = "vanilla,strawberry,pistachio,chocolate,lemon,blueberry"
-
 test "a size that names anything but one topping is refused, and nothing is written"
     with scenarios {
   out = each("", "-o old.svg", "-o new.svg")
@@ -1068,10 +919,6 @@ test "the help shows how a size names its topping" with scenarios {
   with_tool(() => {
     expect run_command("--help").stdout.contains("COUNTxDIAMETER:TOPPING, as in 7x60:chocolate")
   })
-}
-
-fn suffix(topping: Topping?) -> Text {
-  if topping is some(named) { ":{named.name}" } else { "" }
 }
 
 test "naming toppings moves no cell, and the report lists the matches that result" (
@@ -1266,15 +1113,6 @@ test "five cookies around a banner have no miss, on any of twenty seeds" with sc
     expect_cookies_around_label(drawn)
   })
 }
-
-const clipped_triangle = "47.5,1.3 72.5,1.3 117.1,78.5 104.6,100.1 15.4,100.1 2.9,78.5"
-
-const rounded_hexagon = """
-  277.1,69.6 277.5,70 352.5,199.9 352.7,200.4 352.7,200.9 352.7,201.4 352.5,201.9 277.5,331.8
-  277.1,332.2 276.7,332.6 276.2,332.8 275.7,332.8 125.7,332.8 125.2,332.8 124.7,332.6 124.3,332.2
-  124,331.8 49,201.9 48.8,201.4 48.7,200.9 48.8,200.4 49,199.9 124,70 124.3,69.6 124.7,69.3
-  125.2,69.1 125.7,69 275.7,69 276.2,69.1 276.7,69.3
-  """
 
 test "a typed tray or label that's near its symmetry is drawn from any first corner"
     with scenarios {
