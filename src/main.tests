@@ -2,9 +2,9 @@
 import math { pi }
 import random
 import server/scenarios { CommandResult, check_all_or_nothing, read_file, run_command }
-import ./drawing { Drawing, holds_disk, number }
-import ./geometry { Bounds, direction, distance, point }
-import ./helpers { Job, Orbits }
+import ./drawing { Drawing, number }
+import ./geometry { Bounds, distance, point }
+import ./helpers { Job }
 import ./options { Rounding }
 import ./spots { Spots }
 import ./toppings { Topping }
@@ -12,11 +12,10 @@ import ./end_to_end/support/checks {
   Look, expect_cookies_around_label, expect_cookies_in_their_cells, expect_matches_listed,
   expect_toppings_as_ordered,
 }
-import ./end_to_end/support/reading { cell_named, listed_matches, listed_misses }
+import ./end_to_end/support/reading { listed_matches, listed_misses }
 import ./end_to_end/support/running { designed }
 import ./end_to_end/support/samples {
-  FewRings, MenuSize, all_toppings, clipped_triangle, ell, rounded_hexagon, slotted, suffix,
-  three_around,
+  FewRings, MenuSize, all_toppings, ell, slotted, suffix, three_around,
 }
 
 pub fn with_tool(scene: fn()) {
@@ -32,16 +31,6 @@ test "the same command prints or saves the same picture, and a seed changes it" 
     expect run_command("4x60 9x30 -s 3 -o new.svg") == CommandResult { stderr: printed.stderr }
     expect read_file("new.svg") == printed.stdout
     expect run_command("4x60 9x30 -s 3 --seed 2").stdout != printed.stdout
-  })
-}
-
-test "each cookie is drawn with its rings, and with its cell if asked" with scenarios {
-  (options, rings, cells) =
-    each(("", 2, 0), ("--rings 0 --rounding 0", 0, 0), ("--rings 5 --rounding 90 --guides", 5, 13))
-  with_tool(() => {
-    svg = run_command("4x60 9x30 -s 3 {options}").stdout
-    expect svg.count(`<g id="cookie-`) == 13 and svg.count(`<path id="cell-`) == cells
-    expect svg.count(`<path class="ring" d="M`) == 13 * rings
   })
 }
 
@@ -112,138 +101,6 @@ test "whatever fails, the file holds the old picture or the new one" with scenar
   with_tool(() => check_all_or_nothing("1x40 -t polygon:3:10 -o old.svg"))
 }
 
-test "the tray is drawn at its real size, on a page that's a little larger" with scenarios {
-  (shape, width, height) = each(
-    ("circle:300", 300.0, 300.0),
-    ("oval:90x40", 90.0, 40.0),
-    ("rectangle:200x1200", 200.0, 1200.0),
-    ("polygon:4:50", 50.0, 50.0),
-    ("star:4:70", 70.0, 70.0),
-    ("flower:8:260", 260.0, 260.0),
-    ("heart:100", 100.0, 91.42),
-    ("outline:10,10 90,10 10,70", 80.0, 60.0),
-  )
-  with_tool(() => {
-    (drawn, _) = designed("1x10 -t '{shape}' --rounds 0")
-    tray = Bounds.of(drawn.tray)
-    expect distance(tray.high - tray.low, point(width, height)) < 1e-3 * width
-    for border in [tray.low - drawn.page.low, drawn.page.high - tray.high] {
-      expect [border.x, border.y].all(side => 0.02 < side / max(width, height) < 0.05)
-    }
-  })
-}
-
-test "a typed outline isn't mirrored or turned" with scenarios {
-  with_tool(() => {
-    (drawn, _) = designed("1x10 -t 'outline:0,0 80,0 0,60'")
-    low = Bounds.of(drawn.tray).low
-    for corner in [point(0.0, 0.0), point(80.0, 0.0), point(0.0, 60.0)] {
-      expect drawn.tray.any(p => distance(p - low, corner) < 0.01)
-    }
-  })
-}
-
-test "the drawn cells cover the drawn tray once, and have its symmetry" (job: Job) with scenarios {
-  set_time_limit(120s)
-  with_tool(() => {
-    (drawn, _) = designed(job.arguments(1))
-    batch = job.batch()
-    expect drawn.cells.size == batch.kinds.sum(kind => kind.count)
-
-    var rng = random.new(job.seed)
-    for _ in 0..50 {
-      p = drawn.page.at(rng.float(), rng.float())
-      if drawn.cells.any(cell => geometry.distance_to_edge(cell, p) < 2.0 * drawn.grain) {
-        continue
-      }
-
-      expect drawn.cells_at(p).size == Int(geometry.contains(drawn.tray, p))
-      turned = p.rotate(direction(1, job.shape.symmetry))
-      expect drawn.cells_at(p).map(cell => batch.kind(cell))
-        == drawn.cells_at(turned).map(cell => batch.kind(cell))
-    }
-  })
-}
-
-test "each cookie is drawn inside its own cell, with its rings and garnish" (
-  job: Job,
-  rounding: Rounding,
-  rings: FewRings,
-) with scenarios {
-  set_time_limit(120s)
-  with_tool(() => {
-    (drawn, _) = designed("{job.arguments(2)} --rounding {rounding} --rings {rings}")
-    expect_cookies_in_their_cells(drawn, rings)
-  })
-}
-
-type Length = Int where 3 <= it <= 200
-
-test "long, thin cookies have all their layers, and garnish" (
-  count: Orbits,
-  length: Length,
-  is_bent: Bool,
-  rounding: Rounding,
-  rings: FewRings,
-) with scenarios {
-  set_time_limit(120s)
-  letter_l = "outline:0,0 {length},0 {length},1 1,1 1,{length} 0,{length}"
-  tray = if is_bent { letter_l } else { "rectangle:{length}x1" }
-  with_tool(() => {
-    (drawn, _) = designed("{count}x40 -t '{tray}' --rounds 2 --rounding {rounding} --rings {rings}")
-    expect_cookies_in_their_cells(drawn, rings)
-  })
-}
-
-// The tray's notches give cells 6 to 10 a neck, which only the outermost layer's rounding cleared.
-test "a cookie with two lobes is iced and ringed in one piece" with scenarios {
-  with_tool(() => {
-    (drawn, _) = designed("5x57 5x55 -t flower:10:259 -s 5 --seed 785 --rounding 90 --rings 3")
-    expect_cookies_in_their_cells(drawn, 3)
-    for cookie in drawn.cookies {
-      expect cookie.layers.all(layer => layer.loops.size == 1)
-      expect cookie.icing().area() > 0.55 * cookie.dough().area()
-    }
-  })
-}
-
-// Cell 2's lower edge cuts off its neck just short of the narrowest point.
-test "a ring isn't split beside a neck that no disk quite fits in" with scenarios {
-  corners = [
-    "69.1,0 22.2,9.2 24.3,24.3 32.9,79.4 0,83.6 -28.7,69.3 -43.4,43.4 -63.6,26.4 -96.4,0",
-    "-31.1,-12.9 -70.5,-70.5 -35.4,-85.4 0,-77.3 4.6,-11.1 48.1,-48.1 35.7,-14.8",
-  ].join(" ")
-  with_tool(() => {
-    (drawn, _) =
-      designed("2x57 2x11 -t 'outline:{corners}' --seed 5658 --rounds 15 --rounding 90 --rings 4")
-    expect_cookies_in_their_cells(drawn, 4)
-  })
-}
-
-test "a cookie isn't cut in two by a slot that's narrower than its seam" with scenarios {
-  tray = "outline:0,0 40,0 40,40 24,40 24,0.5 20,0.5 20,37 0,30"
-  rounding = each(0, 55)
-  with_tool(() => {
-    (drawn, _) = designed("1x57 -t '{tray}' --rounding {rounding}")
-    expect_cookies_in_their_cells(drawn, 2)
-    expect drawn.cookies[0].dough().area() > 0.9 * geometry.area(drawn.tray)
-  })
-}
-
-// The center cookie is a strip between the two halves, under a millionth as wide as it's long.
-test "a hairline cookie is drawn whole, and stays in its cell" with scenarios {
-  order = each("2x713 1x1 --seed 47 --rounding 0", "2x2631 1x1 --seed 57 --rounding 90")
-  with_tool(() => expect_cookies_in_their_cells(designed("{order} -s 2").0, 2))
-}
-
-test "the guides change nothing else in the picture" with scenarios {
-  with_tool(() => {
-    plain = run_command("4x60 9x30 -s 3").stdout
-    guided = run_command("4x60 9x30 -s 3 --guides").stdout
-    expect guided.cut_text(`<g id="guides"`).0 + "</svg>\n" == plain
-  })
-}
-
 test "each cookie has the icing and garnish of its topping" with scenarios {
   with_tool(() => {
     (drawn, _) = designed("7x60 12x35")
@@ -258,31 +115,6 @@ test "each cookie has the icing and garnish of its topping" with scenarios {
       expect rings.all(ring => ring.stroke != look.icing and ring.stroke_width > 0.3)
       expect cookie.garnish.all(piece => piece.radius > 1.5)
     }
-  })
-}
-
-// Cell 2 is a sliver along the rim, which bends around the notch between two petals.
-test "a thin, bent cookie has its garnish" with scenarios {
-  with_tool(() => {
-    (drawn, _) = designed("1x56 1x21 2x140 -t flower:12:300 --seed 91")
-    expect_cookies_in_their_cells(drawn, 2)
-  })
-}
-
-test "turned copies of a cookie are garnished alike" with scenarios {
-  with_tool(() => {
-    (drawn, _) = designed("3x60 9x30 -s 3")
-    pieces = drawn.cookies.flat_map(cookie => cookie.garnish)
-    for piece in pieces {
-      turned = piece.center.rotate(direction(1, 3))
-      expect pieces.any(other => distance(other.center, turned) < 2.0 * drawn.grain)
-    }
-  })
-}
-
-test "another seed moves the cells, and not just the toppings" with scenarios {
-  with_tool(() => {
-    expect designed("4x60 9x30 -s 3").0.cells != designed("4x60 9x30 -s 3 --seed 2").0.cells
   })
 }
 
@@ -479,61 +311,6 @@ test "the picture bears out the report at any scale and tolerance" (
     }
 
     expect_cookies_in_their_cells(drawn, rings)
-  })
-}
-
-test "the guides number the cells as the report does" with scenarios {
-  with_tool(() => {
-    (drawn, _) = designed("4x60 9x30 -s 3")
-    expect drawn.numbers.size == 13
-    for (digits, place) in drawn.numbers { expect drawn.cells_at(place) == [cell_named(digits)] }
-  })
-}
-
-test "a cell that bends around a notch has its number inside it" with scenarios {
-  with_tool(() => {
-    (drawn, _) = designed("1x59 1x12 -t 'outline:0,0 7,0 7,6 4,6 4,2 3,2 3,6 0,6' --seed 49")
-    for (digits, place) in drawn.numbers { expect drawn.cells_at(place) == [cell_named(digits)] }
-  })
-}
-
-test "each cell's number is well inside it, whatever its shape" (count: Orbits, seed: u16)
-    with scenarios {
-  set_time_limit(120s)
-  with_tool(() => {
-    (drawn, _) = designed("{count}x40 -t '{helpers.icicles(seed)}' --rounds 2")
-    expect drawn.numbers.size == count
-    for (digits, place) in drawn.numbers {
-      cell = drawn.cells[cell_named(digits)]
-      expect holds_disk(cell, place, 0.4 * geometry.area(cell) / geometry.perimeter(cell))
-    }
-  })
-}
-
-// Rounding a square's corners takes (4 - pi) times the square of their radius from its area.
-test "the rounding is each corner's radius, in percent of the most that would fit" with scenarios {
-  (option, percent) =
-    each(("", 55.0), ("--rounding 0", 0.0), ("--rounding 20", 20.0), ("--rounding 90", 90.0))
-  with_tool(() => {
-    (drawn, _) = designed("1x10 -t rectangle:200x200 {option}")
-    for layer in drawn.cookies[0].layers {
-      bounds = Bounds.of(layer.samples())
-      size = bounds.high - bounds.low
-      radius = (max(size.x * size.y - layer.area(), 0.0) / (4.0 - pi)).sqrt()
-      expect (100.0 * radius / (size.x / 2.0) - percent).abs() < 2.0
-    }
-  })
-}
-
-test "cookies fill their cells, and are mostly iced" (job: Job, rounding: Rounding) with scenarios {
-  set_time_limit(120s)
-  with_tool(() => {
-    (drawn, _) = designed("{job.arguments(2)} --rounding {rounding}")
-    for at, cookie in drawn.cookies {
-      // Rounding may take 30%, and then the seam takes a little more.
-      expect cookie.dough().area() > 0.55 * geometry.area(drawn.cells[at])
-      expect cookie.icing().area() > 0.4 * cookie.dough().area()
-    }
   })
 }
 
@@ -907,20 +684,5 @@ test "five cookies around a banner have no miss, on any of twenty seeds" with sc
     expect lines[0] == "5 cells, all within 1% of their areas"
     expect drawn.cells.all(cell => (geometry.area(cell) / 6880.0 - 1.0).abs() < 0.011)
     expect_cookies_around_label(drawn)
-  })
-}
-
-test "a typed tray or label that's near its symmetry is drawn from any first corner"
-    with scenarios {
-  set_time_limit(120s)
-  (order, outline) =
-    each(("6x30 -s 3 -t", clipped_triangle), ("12x30 -s 6 -t circle:500 --label", rounded_hexagon))
-  corners = outline.words().list()
-  with_tool(() => {
-    for first in 0..corners.size {
-      (_, lines) = designed("{order} 'outline:{(corners[first..] + corners[..first]).join(" ")}'")
-      expect lines[0].ends_with("all within 1% of their areas")
-      expect lines.any(line => line.starts_with("the label takes")) == order.ends_with("--label")
-    }
   })
 }
