@@ -37,10 +37,9 @@ test "a point of the tray is in one cell, and turns onto a cookie of the same si
 test "the misses are the cells that are over 1% from their share" (job: Job, is_adjusted: Bool) {
   set_time_limit(120s)
   (batch, found) = (job.batch(), job.bake(if is_adjusted { 1 } else { 0 }))
-  dough = batch.kinds.sum(kind => F64(kind.count) * kind.diameter * kind.diameter)
   for cookie, polygon in found.tiling.polygons {
     share = geometry.area(polygon) / job.tray().area()
-    assigned = batch.kind(cookie).diameter.powi(2) / dough
+    assigned = helpers.share(batch, cookie)
     expect found.misses.has(cookie) == not (0.99 <= share / assigned <= 1.01)
   }
 }

@@ -1,11 +1,9 @@
 import random
 import ./geometry { point }
-import ./helpers
+import ./helpers { shape }
 import ./tray { Tray }
 
 fn site(x: F64, y: F64, weight: F64) -> Site { Site { center: point(x, y), weight } }
-
-fn shape(corners: [(Int, Int)]) -> List<Point> { corners.map(((x, y)) => point(F64(x), F64(y))) }
 
 test "weight pushes a wall outward, and can squeeze a cell out" {
   square = shape([(0, 0), (4, 0), (4, 4), (0, 4)])

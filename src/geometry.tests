@@ -1,4 +1,4 @@
-fn shape(corners: [(Int, Int)]) -> Polygon { corners.map(((x, y)) => point(F64(x), F64(y))) }
+import ./helpers { shape }
 
 fn letter_l() -> Polygon { shape([(0, 0), (4, 0), (4, 2), (2, 2), (2, 4), (0, 4)]) }
 

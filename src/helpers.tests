@@ -1,7 +1,7 @@
 import random
 import ./baking
 import ./batch { Batch, Kind }
-import ./geometry { Polygon, direction }
+import ./geometry { Polygon, direction, point }
 import ./label { Place }
 import ./tray { Symmetry, Tray }
 
@@ -12,9 +12,15 @@ pub fn kinds(text: Str) -> List<Kind> {
 
 pub fn order(text: Str, symmetry: Symmetry) -> Batch { Batch.new(kinds(text), symmetry) }
 
+// The part of the dough that's in this cookie. It checks `Batch.targets`, so it mustn't call that.
+pub fn share(batch: Batch, cookie: Int) -> F64 {
+  dough = batch.kinds.sum(kind => F64(kind.count) * kind.diameter * kind.diameter)
+  batch.kind(cookie).diameter.powi(2) / dough
+}
+
 // With no `place`, the label is in the center.
-pub fn labeled(shape: Str, label: Str, place: Str = "", symmetry: Symmetry = 1) -> Tray {
-  var tray = Tray.read(shape, symmetry)
+pub fn labeled(outline: Str, label: Str, place: Str = "", symmetry: Symmetry = 1) -> Tray {
+  var tray = Tray.read(outline, symmetry)
   tray.set_label(
     label,
     if place == "" { none } else { Place.read(place) else panic("not a place") },
@@ -28,6 +34,8 @@ pub fn area_mm(description: Str, symmetry: Symmetry) -> F64 {
 }
 
 pub fn is_near(actual: F64, expected: F64) -> Bool { (actual / expected - 1.0).abs() < 1e-3 }
+
+pub fn shape(corners: [(Int, Int)]) -> Polygon { corners.map(((x, y)) => point(F64(x), F64(y))) }
 
 pub type Corners = Int where 4 <= it <= 14
 

@@ -1,8 +1,6 @@
 import random
 import ./geometry { point }
-import ./helpers { Corners }
-
-fn shape(corners: [(Int, Int)]) -> Polygon { corners.map(((x, y)) => point(F64(x), F64(y))) }
+import ./helpers { Corners, shape }
 
 fn islands(polygon: [Point], depth: F64) -> List<Polygon> {
   inset(polygon, depth).map(sides => sides.map(side => side.from))

@@ -1,8 +1,6 @@
 import random
 import ./geometry { distance, point }
-import ./helpers { Corners, Job }
-
-fn shape(corners: [(Int, Int)]) -> Polygon { corners.map(((x, y)) => point(F64(x), F64(y))) }
+import ./helpers { Corners, Job, shape }
 
 // The ends of each arc and line, and their middles.
 fn samples(bends: [Bend], radius: F64) -> Polygon {

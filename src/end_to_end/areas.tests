@@ -37,7 +37,6 @@ test "the report lists just the drawn cells that are beyond the tolerance" (
 ) with scenarios {
   set_time_limit(120s)
   (batch, limit) = (job.batch(), tolerance.percent)
-  dough = batch.kinds.sum(kind => F64(kind.count) * kind.diameter * kind.diameter)
   with_tool(() => {
     (drawn, lines) = designed("{job.arguments(Size(Int(is_adjusted)))} --tolerance {limit}")
     misses = listed_misses(lines)
@@ -51,7 +50,7 @@ test "the report lists just the drawn cells that are beyond the tolerance" (
 
     for cell, polygon in drawn.cells {
       (area, diameter) = (geometry.area(polygon), batch.kind(cell).diameter)
-      target = geometry.area(drawn.tray) * diameter * diameter / dough
+      target = geometry.area(drawn.tray) * helpers.share(batch, cell)
       percent = 100.0 * (area / target - 1.0)
 
       // How far rounding the SVG's numbers and the page's width could move the area.

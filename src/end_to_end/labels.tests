@@ -82,7 +82,6 @@ test "cookies are whole around any label, and their shares are of what it leaves
   set_time_limit(120s)
   job = Job { ..any_job, has_center: false }
   batch = job.batch()
-  dough = batch.kinds.sum(kind => F64(kind.count) * kind.diameter * kind.diameter)
   with_tool(() => {
     (drawn, lines) =
       designed("{job.arguments(2)} {label_for(job, width)} --rounding {rounding} --rings {rings}")
@@ -91,8 +90,7 @@ test "cookies are whole around any label, and their shares are of what it leaves
     missed = listed_misses(lines).map(miss => miss.cell)
     left = geometry.area(drawn.tray) - geometry.area(drawn.label)
     for cell, polygon in drawn.cells {
-      error =
-        (geometry.area(polygon) / (left * batch.kind(cell).diameter.powi(2) / dough) - 1.0).abs()
+      error = (geometry.area(polygon) / (left * helpers.share(batch, cell)) - 1.0).abs()
       expect if missed.has(cell) { error > 0.009 } else { error < 0.011 }
     }
   })
