@@ -5,7 +5,9 @@ import /src/drawing { Drawing }
 import /src/helpers { Job }
 import /src/main { with_tool }
 import /src/toppings { Topping }
-import ./support/checks { Look, expect_matches_listed, expect_toppings_as_ordered }
+import ./support/checks {
+  Look, expect_looks_like_its_topping, expect_matches_listed, expect_toppings_as_ordered,
+}
 import ./support/reading { listed_misses }
 import ./support/running { designed }
 import ./support/samples { MenuSize, all_toppings, suffix }
@@ -15,13 +17,11 @@ test "each cookie has the icing and garnish of its topping" with scenarios {
     (drawn, _) = designed("7x60 12x35")
     expect Set.of(drawn.cookies.map(cookie => cookie.topping)).size == Look.all.size
     for cookie in drawn.cookies {
-      look = Look.from_name(cookie.topping) else panic("not a topping")
-      expect cookie.color() == look.icing and cookie.garnish.size > 0
-      expect cookie.garnish.all(piece => piece.shape.ends_with(look.garnish))
+      expect_looks_like_its_topping(cookie)
 
       // The rings and the garnish can be seen.
       rings = cookie.layers.filter(layer => layer.is_ring)
-      expect rings.all(ring => ring.stroke != look.icing and ring.stroke_width > 0.3)
+      expect rings.all(ring => ring.stroke != cookie.color() and ring.stroke_width > 0.3)
       expect cookie.garnish.all(piece => piece.radius > 1.5)
     }
   })

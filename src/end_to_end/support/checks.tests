@@ -1,6 +1,6 @@
 // Checks of a picture and its report that several tests make.
 import random
-import /src/drawing { Drawing, holds_disk }
+import /src/drawing { Drawing, DrawnCookie, holds_disk }
 import /src/geometry { Bounds }
 import /src/helpers
 import /src/tray { Symmetry }
@@ -66,6 +66,12 @@ pub table Look | icing: Str | garnish: Str {
   blueberry    | "#9a8ad0"  | "berry"
 }
 
+pub fn expect_looks_like_its_topping(cookie: DrawnCookie) {
+  look = Look.from_name(cookie.topping) else panic("not a topping")
+  expect cookie.color() == look.icing and cookie.garnish.size > 0
+  expect cookie.garnish.all(piece => piece.shape.ends_with(look.garnish))
+}
+
 // Each cookie looks like the topping that its size names, or else like one from the menu.
 pub fn expect_toppings_as_ordered(drawn: Drawing, sizes: Str, symmetry: Symmetry, menu: Str) {
   words = sizes.words().list()
@@ -74,10 +80,7 @@ pub fn expect_toppings_as_ordered(drawn: Drawing, sizes: Str, symmetry: Symmetry
   for at, cookie in drawn.cookies {
     allowed = words[batch.cookies[at]].cut(':').1 else menu
     expect allowed.split(',').has(cookie.topping)
-
-    look = Look.from_name(cookie.topping) else panic("not a topping")
-    expect cookie.color() == look.icing and cookie.garnish.size > 0
-    expect cookie.garnish.all(piece => piece.shape.ends_with(look.garnish))
+    expect_looks_like_its_topping(cookie)
   }
 }
 
