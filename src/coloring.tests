@@ -1,23 +1,10 @@
+import ./helpers { count_matches, fewest_matches }
+
 type Node = Int where 0 <= it < 7
 type FewColors = Int where 1 <= it <= 3
 
 fn all_free(size: Size, edges: [(Size, Size)]) -> Graph {
   Graph.new(List.filled(size, none), edges)
-}
-
-fn count_matches(edges: [(Size, Size)], coloring: [Int]) -> Int {
-  edges.count(((a, b)) => coloring[a] == coloring[b])
-}
-
-// Counts through every coloring of seven nodes.
-fn fewest_matches(edges: [(Size, Size)], colors: Int) -> Int {
-  var fewest: Int = edges.size
-  for code in 0..colors.pow(7) {
-    fewest =
-      min(fewest, count_matches(edges, List.filled_by(7, node => code / colors.pow(node) % colors)))
-  }
-
-  fewest
 }
 
 test "the exhaustive search finds the fewest matches" (
@@ -28,7 +15,7 @@ test "the exhaustive search finds the fewest matches" (
   var coloring = List.filled(7, 0)
   expect all_free(7, edges).exhaust(edit coloring, colors)
   expect coloring.all(color => 0 <= color < colors)
-  expect count_matches(edges, coloring) == fewest_matches(edges, colors)
+  expect count_matches(edges, coloring) == fewest_matches(edges, List.filled(7, none), colors)
 }
 
 // A grid with one diagonal in each square, which leans either way.
@@ -84,12 +71,8 @@ test "fixed nodes keep their colors, and the search finds the fewest matches aro
   colors: FewColors,
 ) {
   edges = pairs.filter(((a, b)) => a != b).map(((a, b)) => (Size(a), Size(b)))
-  var fixed: List<Size?> = List.filled(7, none), fewest: Int = edges.size
+  var fixed: List<Size?> = List.filled(7, none)
   for (node, color) in given { fixed[node] = color }
-  for code in 0..colors.pow(7) {
-    coloring = List.filled_by(7, node => fixed[node] else (code / colors.pow(node) % colors))
-    fewest = min(fewest, count_matches(edges, coloring))
-  }
 
   graph = Graph.new(fixed, edges)
   var rng = random.new(1)
@@ -100,7 +83,8 @@ test "fixed nodes keep their colors, and the search finds the fewest matches aro
 
   var best: List<Int> = fixed.map(color => color else 0)
   expect graph.exhaust(edit best, colors)
-  expect is_allowed(best, fixed, colors) and count_matches(edges, best) == fewest
+  expect is_allowed(best, fixed, colors)
+  expect count_matches(edges, best) == fewest_matches(edges, fixed, colors)
 }
 
 test "the first free node may need a color other than the first" {

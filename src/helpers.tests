@@ -61,6 +61,23 @@ pub fn icicles(seed: Int) -> Text {
   outline + " {x},0"
 }
 
+pub fn count_matches(edges: [(Size, Size)], coloring: [Int]) -> Int {
+  edges.count(((a, b)) => coloring[a] == coloring[b])
+}
+
+// Counts through every coloring in which the `fixed` nodes keep their colors. It checks the search
+// in coloring.stet, so it shares no code with that.
+pub fn fewest_matches(edges: [(Size, Size)], fixed: [Size?], colors: Int) -> Int {
+  var fewest: Int = edges.size
+  for code in 0..colors.pow(fixed.size) {
+    coloring =
+      List.filled_by(fixed.size, node => fixed[node] else (code / colors.pow(node) % colors))
+    fewest = min(fewest, count_matches(edges, coloring))
+  }
+
+  fewest
+}
+
 pub table Shape | description: Str                          | symmetry: Symmetry {
   disk          | "circle:300"                              | 5
   oval          | "oval:300x120"                            | 2

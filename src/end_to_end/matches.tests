@@ -1,7 +1,7 @@
 // Neighbors that have the same topping are listed, and are called unavoidable only if they are.
 import random
 import server/scenarios { run_command }
-import /src/helpers { Job }
+import /src/helpers { Job, fewest_matches }
 import /src/main { with_tool }
 import /src/toppings { Topping }
 import ./support/checks { Look, expect_matches_listed }
@@ -10,6 +10,18 @@ import ./support/running { designed }
 import ./support/samples { MenuSize, suffix, three_around }
 
 type FewCookies = Int where 2 <= it <= 9
+
+// With one topping, every border is listed.
+fn borders_of(order: Str) -> List<(Size, Size)> {
+  lines = designed("{order} --toppings lemon").1
+  listed_matches(lines).map(listed => (Size(listed.a), Size(listed.b)))
+}
+
+fn expect_unavoidable_matches(order: Str, count: Int) {
+  (_, lines) = designed(order)
+  expect listed_matches(lines).size == count
+  expect lines.any(line => line.ends_with("which is unavoidable:")) == (count > 0)
+}
 
 test "the picture has the toppings that the report names" with scenarios {
   with_tool(() => {
@@ -83,17 +95,8 @@ test "no choice has fewer matches than those that are called unavoidable" (
   }
 
   with_tool(() => {
-    // With one topping, every border is listed.
-    borders = listed_matches(designed("{order} --toppings lemon").1)
-    var fewest: Int = borders.size
-    for code in 0..size.pow(count - 1) {
-      choice = List.filled_by(count, cookie => code / size.pow(cookie) % size)
-      fewest = min(fewest, borders.count(border => choice[border.a] == choice[border.b]))
-    }
-
-    (_, lines) = designed("{order} --toppings {menu}")
-    expect listed_matches(lines).size == fewest
-    expect lines.any(line => line.ends_with("which is unavoidable:")) == (fewest > 0)
+    fewest = fewest_matches(borders_of(order), List.filled(count, none), size)
+    expect_unavoidable_matches("{order} --toppings {menu}", fewest)
   })
 }
 
@@ -109,20 +112,13 @@ test "no choice around the named toppings has fewer matches than the unavoidable
     named.push(if rng.chance(0.4) { Topping.all[rng.below(4)] } else { none })
   }
 
-  menu = Topping.all[..2 + Int(has_three_toppings)]
-  options = "--seed {seed} --rounds 1 --toppings"
+  // The list is the first few toppings, so a topping's position serves as its color.
+  menu = Topping.all[..2 + Int(has_three_toppings)].map(topping => topping.name)
+  fixed = named.map(given => given.map(topping => Size(Int(topping))))
+  sizes = named.map(topping => "1x40{suffix(topping)}").join(" ")
+  options = "--seed {seed} --rounds 1"
   with_tool(() => {
-    borders = listed_matches(designed("{"1x40 ".repeat(count)} {options} lemon").1)
-    var fewest: Int = borders.size
-    for code in 0..menu.size.pow(count) {
-      choice =
-        List.filled_by(count, at => named[at] else menu[code / menu.size.pow(at) % menu.size])
-      fewest = min(fewest, borders.count(border => choice[border.a] == choice[border.b]))
-    }
-
-    sizes = named.map(topping => "1x40{suffix(topping)}").join(" ")
-    (_, lines) = designed("{sizes} {options} {menu.map(topping => topping.name).join(",")}")
-    expect listed_matches(lines).size == fewest
-    expect lines.any(line => line.ends_with("which is unavoidable:")) == (fewest > 0)
+    fewest = fewest_matches(borders_of("{"1x40 ".repeat(count)} {options}"), fixed, menu.size)
+    expect_unavoidable_matches("{sizes} {options} --toppings {menu.join(",")}", fewest)
   })
 }
