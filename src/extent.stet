@@ -20,8 +20,9 @@ pub data Extent { length: F64, width: F64 }
 pub fn if_thin(cell: [Point]) -> Extent? {
   claim if result is some(found) { found.length > 8.0 * found.width }
 
+  // A disk that's known to fit spares most cells the search.
   length = length_of(cell)
-  if length <= thin_ratio * 2.0 * least_radius(cell) { return none }
+  if length <= thin_ratio * 2.0 * geometry.area_over_perimeter(cell) { return none }
   width = width_of(cell)
   if length > thin_ratio * width { Extent { length, width } } else { none }
 }
@@ -35,15 +36,12 @@ fn length_of(cell: [Point]) -> F64 {
   squared.sqrt()
 }
 
-// A disk of this radius fits in any polygon without a hole. That spares most cells the search.
-fn least_radius(cell: [Point]) -> F64 { geometry.area(cell) / geometry.perimeter(cell) }
-
 fn width_of(cell: [Point]) -> F64 {
   // In their own order, each stretch of a tapering cell would beat the last, and need a search.
   var stretches = stretches_of(cell), rng = random.new(0)
   rng.shuffle(edit stretches)
 
-  var low = least_radius(cell)
+  var low = geometry.area_over_perimeter(cell)
   for stretch in stretches {
     if not stretch.fits(cell, low * (1.0 + accuracy)) { continue }
     var high = geometry.area(cell).sqrt()

@@ -47,6 +47,10 @@ pub fn perimeter(polygon: [Point]) -> F64 {
   length
 }
 
+// A measure of thickness that's quick to work out. A disk of this radius fits in any polygon
+// without a hole, and moving the edge by some part of it changes the area by about that part.
+pub fn area_over_perimeter(polygon: [Point]) -> F64 { area(polygon) / perimeter(polygon) }
+
 // The center of mass of a polygon that has some area.
 pub fn centroid(polygon: [Point]) -> Point {
   var moment = origin
@@ -83,7 +87,7 @@ pub fn contains(polygon: [Point], p: Point) -> Bool {
 }
 
 // Each edge that crosses the line through `p`, and where, in order along `heading`.
-pub fn crossings(polygon: [Point], p: Point, heading: Point) -> List<(Int, Point)> {
+pub fn line_crossings(polygon: [Point], p: Point, heading: Point) -> List<(Int, Point)> {
   var found = List<(Int, Point)>()
   for i, a in polygon {
     b = next_corner(polygon, i)
@@ -97,7 +101,7 @@ pub fn crossings(polygon: [Point], p: Point, heading: Point) -> List<(Int, Point
 // The middle of the polygon's widest stretch that's level with its center of mass, which may itself
 // be outside. This is none if rounding has left the polygon no area.
 pub fn inner_point(polygon: [Point]) -> Point? {
-  ends = crossings(polygon, centroid(polygon), point(1.0, 0.0)).map(((_, at)) => at)
+  ends = line_crossings(polygon, centroid(polygon), point(1.0, 0.0)).map(((_, at)) => at)
   stretches = List.filled_by(ends.size / 2, i => (ends[2 * i], ends[2 * i + 1]))
   (left, right) = try stretches.max_by(((a, b)) => b.x - a.x)
   left.mix(right, 0.5)

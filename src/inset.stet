@@ -42,7 +42,7 @@ pub fn inset(polygon: [Point], depth: F64) -> List<List<Side>> {
 pub fn greatest_depth(polygon: [Point]) -> F64 {
   require geometry.area(polygon) > 0.0
 
-  var low = geometry.area(polygon) / geometry.perimeter(polygon)
+  var low = geometry.area_over_perimeter(polygon)
   var high = geometry.area(polygon).sqrt()
   while high > 1.01 * low {
     middle = (low * high).sqrt()

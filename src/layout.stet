@@ -172,7 +172,8 @@ pub fn Layout.move_centers(edit self) {
   }
 }
 
-// Only the main piece counts, so that a divided cell pulls back to one side of the notch.
+// Only the main piece counts, so that a cell that's divided by a notch or the label pulls back to
+// one side of it.
 fn Layout.middle(self, orbit: Int) -> Point {
   if @batch.is_center(orbit) or @state.areas[orbit] <= 0.0 { return @state.sites[orbit].center }
   geometry.centroid(@pieces(orbit)[0].polygon())

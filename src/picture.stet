@@ -52,16 +52,13 @@ pub fn draw(tray: Tray, tiling: Tiling, toppings: [Topping], style: Style) -> Pi
   Picture { svg: document.xml(), icing_pieces: pools.map(pool => pool.loops.size) }
 }
 
-// Moving a cell's edge by some part of its thickness changes its area by that part. So this pen
-// can't move an area by a tenth of the tolerance, or an edge by a tenth of a ring's width. The
-// label is drawn as finely as a cell.
+// This pen can't move an area by a tenth of the tolerance, or an edge by a tenth of a ring's width.
+// The label is drawn as finely as a cell.
 fn pen_for(tray: Tray, tiling: Tiling, style: Style) -> Pen {
-  var thinnest = tray.label.map(label => thickness(label)) else F64.infinity()
-  for cell in tiling.polygons { thinnest = min(thinnest, thickness(cell)) }
+  var thinnest = tray.label.map(label => geometry.area_over_perimeter(label)) else F64.infinity()
+  for cell in tiling.polygons { thinnest = min(thinnest, geometry.area_over_perimeter(cell)) }
   Pen.new(thinnest * min(style.tolerance, icing.ring_width(style.rings)) / 10.0)
 }
-
-fn thickness(polygon: [Point]) -> F64 { geometry.area(polygon) / geometry.perimeter(polygon) }
 
 fn group(cookie: Int, topping: Topping, layers: Html) -> Html {
   """

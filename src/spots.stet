@@ -41,7 +41,7 @@ fn triangles_of(rims: [Polygon]) -> List<Triangle> {
 
   var triangles = List<Triangle>(), area_so_far = 0.0
   for i in 1..levels.size {
-    for pair in crossings(rims, levels[i - 1], levels[i]).chunks(2) {
+    for pair in edges_between(rims, levels[i - 1], levels[i]).chunks(2) {
       (left, right) = (pair[0], pair[1])
       for (a, b, c) in [(left.0, right.0, right.1), (left.0, right.1, left.1)] {
         area_so_far += geometry.area([a, b, c]).abs()
@@ -54,7 +54,7 @@ fn triangles_of(rims: [Polygon]) -> List<Triangle> {
 }
 
 // The parts of the edges between two levels that have no corner between them, from left to right.
-fn crossings(rims: [Polygon], top: F64, bottom: F64) -> List<(Point, Point)> {
+fn edges_between(rims: [Polygon], top: F64, bottom: F64) -> List<(Point, Point)> {
   var found = List<(Point, Point)>()
   for rim in rims {
     for i, a in rim {

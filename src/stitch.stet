@@ -59,9 +59,9 @@ fn bucket(coordinate: F64) -> Int {
   (coordinate / (16.0 * precision)).floor().to_int() else panic("a corner is far off the tray")
 }
 
-// A *scrap* is a piece that a notch has cut off from its cookie. It goes to the owner of the piece
-// that it shares its longest edge with. All the scraps of a round choose at once, so that turned
-// copies choose alike.
+// A *scrap* is a piece that a notch or the label has cut off from its cookie. It goes to the owner
+// of the piece that it shares its longest edge with. All the scraps of a round choose at once, so
+// that turned copies choose alike.
 fn adopt_scraps(points: [Point], loops: [List<Size>], edit owners: List<Size?>) {
   edge_owners = tiling.edge_owners(loops)
   loop {

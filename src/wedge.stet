@@ -69,7 +69,7 @@ fn add_label(edit mesh: Mesh, label: [Point], tip: Point, base: Edge) -> (List<S
 // Returns where the line from `outside` to `inside` first meets the rim, and puts a corner there.
 // The line can miss a rim that's smaller than the rounding of its coordinates.
 fn add_landing(edit rim: Polygon, outside: Point, inside: Point) -> Point? {
-  ahead = geometry.crossings(rim, outside, inside - outside)
+  ahead = geometry.line_crossings(rim, outside, inside - outside)
     .filter(((_, p)) => (p - outside).dot(inside - outside) >= 0.0)
   (edge, landing) = try ahead.first()
   if rim.first_where(corner => distance(corner, landing) <= precision) is some(corner) {
