@@ -141,20 +141,25 @@ fn is_across(a: Point, b: Point, from: Point, to: Point) -> Bool {
   (to - from).cross(a - from) * (to - from).cross(b - from) < 0.0
 }
 
+// Whether the edge from `c` to `d` starts within `margin` of the edge from `a` to `b`, or crosses
+// it. Ask only if their bounds are that near, since rounding can make edges that are far apart on
+// one line seem to cross.
+fn runs_into(c: Point, d: Point, a: Point, b: Point, margin: F64) -> Bool {
+  distance_to_segment(c, a, b) <= margin or (is_across(a, b, c, d) and is_across(c, d, a, b))
+}
+
 // Whether no two edges cross, and each corner is more than `margin` from the edges that it isn't
 // on.
 pub fn is_simple(polygon: [Point], margin: F64) -> Bool {
   if polygon.size < 3 { return false }
   for i, a in polygon {
     b = next_corner(polygon, i)
-    reach = Bounds.of([a, b]).grown(margin)
+    reach = Bounds.of_edge(a, b).grown(margin)
     for j, c in polygon {
       d = next_corner(polygon, j)
-      if j == i or not reach.meets(Bounds { low: c.min(d), high: c.max(d) }) { continue }
-      if j != (i + 1) % polygon.size and distance_to_segment(c, a, b) <= margin { return false }
-
-      // Rounding can make edges on one line seem to cross, but then their bounds don't meet.
-      if is_across(a, b, c, d) and is_across(c, d, a, b) { return false }
+      if j == i or not reach.meets(Bounds.of_edge(c, d)) { continue }
+      is_next = j == (i + 1) % polygon.size
+      if not is_next and runs_into(c, d, a, b, margin) { return false }
     }
   }
 
@@ -166,12 +171,11 @@ pub fn encloses(outer: [Point], inner: [Point], margin: F64) -> Bool {
   for i, a in inner {
     if not contains(outer, a) { return false }
     b = next_corner(inner, i)
-    reach = Bounds.of([a, b]).grown(margin)
+    reach = Bounds.of_edge(a, b).grown(margin)
     for j, c in outer {
       d = next_corner(outer, j)
-      if not reach.meets(Bounds { low: c.min(d), high: c.max(d) }) { continue }
-      if min(distance_to_segment(a, c, d), distance_to_segment(c, a, b)) <= margin { return false }
-      if is_across(a, b, c, d) and is_across(c, d, a, b) { return false }
+      if not reach.meets(Bounds.of_edge(c, d)) { continue }
+      if runs_into(c, d, a, b, margin) or distance_to_segment(a, c, d) <= margin { return false }
     }
   }
 
@@ -191,6 +195,8 @@ pub fn Bounds.of(points: [Point]) -> Bounds {
 
   bounds
 }
+
+fn Bounds.of_edge(a: Point, b: Point) -> Bounds { Bounds { low: a.min(b), high: a.max(b) } }
 
 pub fn Bounds.grown(self, margin: F64) -> Bounds {
   Bounds { low: @low - point(margin, margin), high: @high + point(margin, margin) }
