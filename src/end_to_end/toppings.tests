@@ -77,7 +77,7 @@ test "naming toppings moves no cell, and the report lists the matches that resul
   })
 }
 
-// These are the toppings' initials, from a build in which sizes couldn't name one.
+// Each letter is the initial of a cookie's topping.
 test "an order that names no topping gets the toppings that it always has" with scenarios {
   set_time_limit(120s)
   (order, initials) = each(
