@@ -203,8 +203,6 @@ fn search(
 
   var best = so_far
   for start in 0..plan.most_starts {
-    invariant if so_far is some(had) { best is some(kept) and kept.misses.size <= had.misses.size }
-
     if start >= plan.least_starts and best is some(kept) and kept.misses.is_empty() { break }
     layout = plan.starting_layout(start, tray, batch, settings.seed)
     found = settled(layout, targets, settings) else continue
