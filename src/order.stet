@@ -1,4 +1,4 @@
-// Vets the options, and refuses an order that's wrong before any work is done on it.
+// Vets the options, and refuses an order that's wrong before any baking.
 import ./batch { Batch, max_cookies }
 import ./options { Options }
 import ./refusal { bad_order }
@@ -12,7 +12,7 @@ pub data Order { tray: Tray, batch: Batch, named: List<Topping?> }
 
 pub fn Order.vetted(options: Options) -> Order {
   // An order with several faults is told of the first that's found, so these steps have to stay in
-  // this sequence. NOTES.md has the tray, the counts and the limits come before a wrong topping.
+  // this sequence. NOTES.md promises that a bad tray, bad counts or a limit win over a bad topping.
   var tray = tray_of(options)
   batch = batch_of(options)
   named = named_toppings(options)
